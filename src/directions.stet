@@ -87,6 +87,11 @@ pub fn Habit.undo(self, wanted: Directions) -> Directions {
   }
 }
 
+// So a listener who knows the habit can tell what was meant.
+pub proof fn habits_can_be_seen_through(habit: Habit, meant: Directions) {
+  claim habit.undo(habit.amend(meant)) == meant
+}
+
 // Passes the directions down a line of helpers, and returns what comes out at the end.
 pub fn amend_all(habits: [Habit], heard: Directions) -> Directions {
   last = habits.last() else return heard

@@ -9,11 +9,14 @@ const alley_count = 7
 // A narrow block. `from` is its northern or western end.
 pub data Alley { name: Text, from: Corner, to: Corner }
 
+// The band begins at the top of the right avenue, which has to be the wrong balcony.
+pub type Address = Corner where it.row > 0
+
 pub data Town {
   name: Text,
   avenues: List<Text>,      // These run north and south, one to a column.
   calles: List<Text>,       // These run east and west, one to a row.
-  address: Corner,          // The sweetheart's corner.
+  address: Address,         // The sweetheart's corner.
   landmarks: List<Corner>,  // In the order of `Landmark.all`.
   alleys: List<Alley>,
   neighbors: List<Neighbor>,  // One to a corner. Whoever is drawn for the address isn't used.
@@ -95,7 +98,6 @@ fn all_blocks() -> List<(Corner, Corner)> {
 }
 
 pub fn invent(edit rng: random.Rng) -> Town {
-  // The band begins at the top of the right avenue, which has to be the wrong balcony.
   address = Corner { column: rng.below(column_count), row: rng.between(1, row_count - 1) }
 
   // No landmark is on either of the sweetheart's streets, so the right directions have a turn.

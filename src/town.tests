@@ -1,4 +1,4 @@
-// A town that's small in the mind: landmarks at the four outer corners, and no alleys.
+// A town with its landmarks at the four outer corners, and no alleys.
 pub fn plain_town() -> Town {
   Town {
     name: "San Test",
@@ -16,7 +16,7 @@ pub fn plain_town() -> Town {
   }
 }
 
-fn invented(seed: Int) -> Town {
+pub fn invented(seed: Int) -> Town {
   var rng = random.new(seed)
   invent(edit rng)
 }

@@ -1,0 +1,156 @@
+// Simulates the night. Nothing here is left to chance: the town and its habits decide everything.
+import ./directions { Directions, Landmark, amend_all, undo_all }
+import ./neighbors { Neighbor }
+import ./procession { Procession }
+import ./streets { Corner, Stride, Walk }
+import ./town { Town }
+
+// Times are minutes after the band sets out, at ten in the evening.
+pub const dawn = 8 * 60
+pub const last_song_minutes = 5
+const last_call = dawn - last_song_minutes
+
+const serenade_minutes = 15  // This covers the song, the tears and the search for slippers.
+const amendment_minutes = 2
+const block_minutes = 2
+
+// A stride, and the time when it was over.
+pub data Step { stride: Stride, minute: Int }
+
+// Where a neighbor was when the band began to play under their balcony.
+pub type Found = in_bed | in_procession | already_serenaded
+
+pub data Amendment { helper: Neighbor, result: Directions }
+
+// One wrong balcony, and the walk away from it.
+pub data Visit {
+  corner: Corner,
+  arrived: Int,
+  neighbor: Neighbor,
+  found: Found,
+  meant: Directions,
+  said: Directions,
+  // What the guitarrón player passed to the helpers in place of `said`, if he spoke up.
+  planted: Directions?,
+  amendments: List<Amendment>,
+  followed: Directions,
+  heads: Int,  // How many set off from here.
+  steps: List<Step>,
+}
+
+pub type Night {
+  pub readonly corner: Corner,
+  pub readonly clock: Int = 0,
+  pub readonly crowd: Procession = Procession(),
+  pub readonly opening: List<Step> = [],  // The walk to the first balcony.
+  pub readonly visits: List<Visit> = [],
+}
+
+// All that's left on the napkin is the avenue, and the leader always takes it from the top.
+fn Night.new(town: Town) -> Night {
+  cantina = town.site_of(:cantina)
+  var night = Night { corner: cantina }
+  top = Corner { column: town.address.column, row: 0 }
+  steps = night.march(streets.shortest_walk(cantina, top))
+  night.opening = steps
+  night
+}
+
+fn Night.march(edit self, walk: Walk) -> List<Step> {
+  var steps = List<Step>()
+  for stride in walk.strides {
+    @corner = stride.to
+    @clock += block_minutes
+    steps.push(Step { stride, minute: @clock })
+  }
+
+  steps
+}
+
+// Everyone knows the right way. They think of it from the landmark nearest their home, or from the
+// old bakery if that's their habit, and they try the other way round the block if asked again.
+fn right_directions(town: Town, home: Corner, times_asked: Int) -> Directions {
+  nearest = Landmark.all.min_by(landmark => home.blocks_to(town.site_of(landmark)))
+    else panic("there are landmarks")
+  from: Landmark = if town.neighbor_at(home).habit is :old_bakery { :dentist } else { nearest }
+  is_across_first = (home.column + home.row + times_asked) % 2 == 0
+  directions.between(from, town.site_of(from), town.address, is_across_first)
+}
+
+// Whether the guitarrón player lets the directions stand.
+type Bassist = keeps_quiet | speaks_up
+
+// Serenades the wrong balcony that the band is under, and follows the directions that it yields.
+fn Night.after_visit(take self, town: Town, bassist: Bassist) -> Night {
+  var night = self
+  corner = night.corner
+  arrived = night.clock
+  neighbor = town.neighbor_at(corner)
+  times_asked = night.visits.count(visit => visit.neighbor == neighbor)
+  found: Found = if times_asked > 0 {
+    :already_serenaded
+  } else if night.crowd.has(:neighbor(neighbor)) {
+    :in_procession
+  } else {
+    :in_bed
+  }
+
+  line = night.crowd.helpers.filter(helper => helper != neighbor)
+  habits = line.map(helper => helper.habit)
+  night.clock += serenade_minutes
+  night.crowd.enlist(neighbor, night.clock)
+  night.clock += amendment_minutes * line.size
+
+  meant = right_directions(town, corner, times_asked)
+  said = neighbor.habit.amend(meant)
+  planted: Directions? = match bassist {
+    :keeps_quiet => none
+    :speaks_up => undo_all(habits, neighbor.habit.undo(said))
+  }
+
+  heard = planted else said
+  followed = amend_all(habits, heard)
+  amendments = List.filled_by(line.size, i => Amendment {
+    helper: line[i],
+    result: amend_all(habits[..i + 1], heard),
+  })
+
+  heads = night.crowd.heads()
+  steps = night.march(followed.follow(corner, town.site_of(followed.from)))
+  night.visits.push(Visit {
+    corner,
+    arrived,
+    neighbor,
+    found,
+    meant,
+    said,
+    planted,
+    amendments,
+    followed,
+    heads,
+    steps,
+  })
+
+  night
+}
+
+// The band blunders on until it has the luck to arrive, or until one more blunder would leave no
+// time to recover. Then the guitarrón player speaks up.
+pub fn play(town: Town) -> Night {
+  claim result.corner == town.address and result.clock + last_song_minutes <= dawn
+
+  var night = Night(town)
+  var rescued = night.after_visit(town, :speaks_up)
+  loop {
+    night = night.after_visit(town, :keeps_quiet)
+    finished = if night.corner == town.address {
+      night
+    } else {
+      night.after_visit(town, :speaks_up)
+    }
+
+    if finished.clock > last_call { return rescued }
+    if night.corner == town.address { return finished }
+    rescued = finished
+  }
+}
