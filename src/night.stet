@@ -1,11 +1,12 @@
 // Simulates the night. Nothing here is left to chance: the town and its habits decide everything.
 import ./directions { Directions, Landmark, amend_all, undo_all }
 import ./neighbors { Neighbor }
-import ./procession { Procession }
+import ./procession { Member, Procession }
 import ./streets { Corner, Stride, Walk }
-import ./town { Town }
+import ./town { Alley, Town }
 
 // Times are minutes after the band sets out, at ten in the evening.
+pub const midnight = 2 * 60
 pub const dawn = 8 * 60
 pub const last_song_minutes = 5
 const last_call = dawn - last_song_minutes
@@ -13,9 +14,16 @@ const last_call = dawn - last_song_minutes
 const serenade_minutes = 15  // This covers the song, the tears and the search for slippers.
 const amendment_minutes = 2
 const block_minutes = 2
+const jam_minutes = 7
+
+pub const alley_capacity = 11  // Any more people than this jam an alley.
+pub const earshot = 2  // At midnight, the sweetheart hears the band from this many blocks away.
+
+// A jam wakes whoever is still in bed at either end of the alley. `heads` is how many went in.
+pub data Jam { alley: Alley, heads: Int, woken: List<Neighbor> }
 
 // A stride, and the time when it was over.
-pub data Step { stride: Stride, minute: Int }
+pub data Step { stride: Stride, minute: Int, jam: Jam? }
 
 // Where a neighbor was when the band began to play under their balcony.
 pub type Found = in_bed | in_procession | already_serenaded
@@ -42,6 +50,7 @@ pub type Night {
   pub readonly corner: Corner,
   pub readonly clock: Int = 0,
   pub readonly crowd: Procession = Procession(),
+  pub readonly corner_at_midnight: Corner? = none,
   pub readonly opening: List<Step> = [],  // The walk to the first balcony.
   pub readonly visits: List<Visit> = [],
 }
@@ -51,17 +60,51 @@ fn Night.new(town: Town) -> Night {
   cantina = town.site_of(:cantina)
   var night = Night { corner: cantina }
   top = Corner { column: town.address.column, row: 0 }
-  steps = night.march(streets.shortest_walk(cantina, top))
+  steps = night.march(town, streets.shortest_walk(cantina, top))
   night.opening = steps
   night
 }
 
-fn Night.march(edit self, walk: Walk) -> List<Step> {
+// Lets time pass where the band stands. Nothing wakes the sweetheart but the midnight bells.
+fn Night.spend(edit self, town: Town, minutes: Int) {
+  if @clock < midnight <= @clock + minutes {
+    @corner_at_midnight = @corner
+    if @corner.blocks_to(town.address) <= earshot {
+      _ = @crowd.join(Member { person: :sweetheart, minute: midnight, cause: :bells })
+    }
+  }
+
+  @clock += minutes
+}
+
+fn Night.squeeze_through(edit self, town: Town, alley: Alley) -> Jam? {
+  heads = @crowd.heads()
+  if heads <= alley_capacity { return none }
+
+  @spend(town, jam_minutes)
+  var woken = List<Neighbor>()
+  for end in [alley.from, alley.to] {
+    if end == town.address { continue }
+    neighbor = town.neighbor_at(end)
+    if @crowd.join(Member { person: :neighbor(neighbor), minute: @clock, cause: :jam }) {
+      woken.push(neighbor)
+    }
+  }
+
+  Jam { alley, heads, woken }
+}
+
+fn Night.march(edit self, town: Town, walk: Walk) -> List<Step> {
   var steps = List<Step>()
   for stride in walk.strides {
+    var jam: Jam? = none
+    if town.alley_between(stride.from, stride.to) is some(alley) {
+      jam = @squeeze_through(town, alley)
+    }
+
     @corner = stride.to
-    @clock += block_minutes
-    steps.push(Step { stride, minute: @clock })
+    @spend(town, block_minutes)
+    steps.push(Step { stride, minute: @clock, jam })
   }
 
   steps
@@ -97,9 +140,9 @@ fn Night.after_visit(take self, town: Town, bassist: Bassist) -> Night {
 
   line = night.crowd.helpers.filter(helper => helper != neighbor)
   habits = line.map(helper => helper.habit)
-  night.clock += serenade_minutes
+  night.spend(town, serenade_minutes)
   night.crowd.enlist(neighbor, night.clock)
-  night.clock += amendment_minutes * line.size
+  night.spend(town, amendment_minutes * line.size)
 
   meant = right_directions(town, corner, times_asked)
   said = neighbor.habit.amend(meant)
@@ -116,7 +159,7 @@ fn Night.after_visit(take self, town: Town, bassist: Bassist) -> Night {
   })
 
   heads = night.crowd.heads()
-  steps = night.march(followed.follow(corner, town.site_of(followed.from)))
+  steps = night.march(town, followed.follow(corner, town.site_of(followed.from)))
   night.visits.push(Visit {
     corner,
     arrived,

@@ -79,3 +79,49 @@ test "the guitarrón player speaks only at the last balcony, and only late" (see
     }
   }
 }
+
+test "an alley lets eleven through, and jams on twelve" {
+  var place = plain_town()
+  alley = Alley { name: "the Corset", from: corner(0, 0), to: corner(1, 0) }
+  place.alleys.push(alley)
+  var night = Night { corner: corner(0, 0) }
+  night.crowd.enlist(:socorro, 0)
+  night.crowd.enlist(:ulloa, 0)
+  there = night.march(place, streets.shortest_walk(corner(0, 0), corner(1, 0)))
+  expect there[0].jam is none and night.clock == 2
+
+  night.crowd.enlist(:herminia, 2)
+  back = night.march(place, streets.shortest_walk(corner(1, 0), corner(0, 0)))
+  expect back[0].jam == Jam { alley, heads: 12, woken: [:fulgencio, :imelda] }
+  expect night.clock == 11 and night.crowd.heads() == 17
+
+  // Nobody is left to wake there.
+  expect night.squeeze_through(place, alley) == Jam { alley, heads: 17, woken: [] }
+}
+
+test "the sweetheart comes down at midnight if the band is within two blocks" {
+  blocks = each(0..=3)
+  var night = Night { corner: corner(2, 3 - blocks), clock: 110 }
+  night.spend(plain_town(), 9)
+  expect night.corner_at_midnight is none and not night.crowd.has(:sweetheart)
+
+  night.spend(plain_town(), 1)
+  expect night.corner_at_midnight == night.corner
+  expect night.crowd.has(:sweetheart) == (blocks <= 2)
+}
+
+test "the procession is exactly those who were woken, in order" (seed: Int) {
+  night = play(invented(seed))
+  var woken = List<Neighbor>()
+  for visit in night.visits {
+    expect (visit.found == :in_bed) == not woken.has(visit.neighbor)
+    woken.push_unique(visit.neighbor)
+    for step in visit.steps {
+      if step.jam is some(jam) { woken.extend(jam.woken) }
+    }
+  }
+
+  expect night.crowd.members.map(member => member.person).filter(person => person != :sweetheart)
+    == woken.map(neighbor => procession.Person.neighbor(neighbor))
+  expect night.crowd.members.is_sorted_by(member => member.minute)
+}
