@@ -11,10 +11,12 @@ pub const dawn = 8 * 60
 pub const last_song_minutes = 5
 const last_call = dawn - last_song_minutes
 
-const serenade_minutes = 15  // This covers the song, the tears and the search for slippers.
+const serenade_minutes = 22  // This covers the song, the tears and the search for slippers.
 const amendment_minutes = 2
 const block_minutes = 2
 const jam_minutes = 7
+const slowest_block = block_minutes + jam_minutes
+const town_span = streets.column_count + streets.row_count - 2  // In blocks, corner to corner.
 
 pub const alley_capacity = 11  // Any more people than this jam an alley.
 pub const earshot = 2  // At midnight, the sweetheart hears the band from this many blocks away.
@@ -57,6 +59,8 @@ pub type Night {
 
 // All that's left on the napkin is the avenue, and the leader always takes it from the top.
 fn Night.new(town: Town) -> Night {
+  claim result.clock <= town_span * slowest_block and result.crowd.helpers.is_empty()
+
   cantina = town.site_of(:cantina)
   var night = Night { corner: cantina }
   top = Corner { column: town.address.column, row: 0 }
@@ -67,6 +71,9 @@ fn Night.new(town: Town) -> Night {
 
 // Lets time pass where the band stands. Nothing wakes the sweetheart but the midnight bells.
 fn Night.spend(edit self, town: Town, minutes: Int) {
+  claim @clock == (old @clock) + minutes and @corner == old @corner
+  claim @crowd.helpers == old @crowd.helpers
+
   if @clock < midnight <= @clock + minutes {
     @corner_at_midnight = @corner
     if @corner.blocks_to(town.address) <= earshot {
@@ -78,6 +85,8 @@ fn Night.spend(edit self, town: Town, minutes: Int) {
 }
 
 fn Night.squeeze_through(edit self, town: Town, alley: Alley) -> Jam? {
+  claim old @clock <= @clock <= (old @clock) + jam_minutes and @crowd.helpers == old @crowd.helpers
+
   heads = @crowd.heads()
   if heads <= alley_capacity { return none }
 
@@ -95,8 +104,16 @@ fn Night.squeeze_through(edit self, town: Town, alley: Alley) -> Jam? {
 }
 
 fn Night.march(edit self, town: Town, walk: Walk) -> List<Step> {
+  proved require walk.start == @corner
+  claim @corner == walk.end and @crowd.helpers == old @crowd.helpers
+  claim old @clock <= @clock <= (old @clock) + slowest_block * walk.strides.size
+
   var steps = List<Step>()
-  for stride in walk.strides {
+  for done, stride in walk.strides {
+    invariant @corner == if done == 0 { walk.start } else { walk.strides[done - 1].to }
+    invariant old @clock <= @clock <= (old @clock) + slowest_block * done
+    invariant @crowd.helpers == old @crowd.helpers
+
     var jam: Jam? = none
     if town.alley_between(stride.from, stride.to) is some(alley) {
       jam = @squeeze_through(town, alley)
@@ -124,8 +141,17 @@ fn right_directions(town: Town, home: Corner, times_asked: Int) -> Directions {
 type Bassist = keeps_quiet | speaks_up
 
 // Serenades the wrong balcony that the band is under, and follows the directions that it yields.
-fn Night.after_visit(take self, town: Town, bassist: Bassist) -> Night {
-  var night = self
+fn Night.after_visit(self, town: Town, bassist: Bassist) -> Night {
+  claim result.clock > @clock
+
+  // Whoever the helpers are, the guitarrón player gets the band there, by a short way.
+  claim if bassist is :speaks_up { result.corner == town.address }
+  claim if bassist is :speaks_up {
+    result.clock - @clock
+      <= serenade_minutes + amendment_minutes * @crowd.helpers.size + 2 * town_span * slowest_block
+  }
+
+  var night = copy self
   corner = night.corner
   arrived = night.clock
   neighbor = town.neighbor_at(corner)
@@ -181,10 +207,15 @@ fn Night.after_visit(take self, town: Town, bassist: Bassist) -> Night {
 // time to recover. Then the guitarrón player speaks up.
 pub fn play(town: Town) -> Night {
   claim result.corner == town.address and result.clock + last_song_minutes <= dawn
+  claim terminates
 
   var night = Night(town)
   var rescued = night.after_visit(town, :speaks_up)
   loop {
+    invariant rescued.corner == town.address and rescued.clock <= last_call
+    invariant night.clock <= last_call
+    decreases last_call - night.clock
+
     night = night.after_visit(town, :keeps_quiet)
     finished = if night.corner == town.address {
       night

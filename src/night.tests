@@ -19,7 +19,7 @@ test "the edge of town can cancel a mistake" {
   [visit] = night.visits else panic("expected one visit")
   expect visit.neighbor == :baltasar and visit.arrived == 4 and visit.meant == from_cantina
   expect visit.followed == Directions { ..from_cantina, turn: :left }
-  expect night.corner == corner(2, 3) and night.clock == 4 + 15 + 7 * 2
+  expect night.corner == corner(2, 3) and night.clock == 4 + 22 + 7 * 2
 }
 
 test "the start of a longer night, worked by hand" {
