@@ -228,3 +228,18 @@ pub fn play(town: Town) -> Night {
     rescued = finished
   }
 }
+
+// How the band got there: every error canceled, wrong directions happened to lead to the right
+// place, or the guitarrón player spoke up.
+pub type Ending = canceled | stumbled | steered
+
+pub fn Night.ending(self) -> Ending {
+  last = @visits.last() else panic("the first balcony is always wrong")
+  if last.planted is not none {
+    :steered
+  } else if last.followed == last.meant {
+    :canceled
+  } else {
+    :stumbled
+  }
+}

@@ -1,0 +1,38 @@
+// Finds a night that's worth writing up. It only chooses among towns, and never alters what
+// happens in one.
+import random
+import ./commission { Commission }
+import ./night { Ending, Night, dawn, last_song_minutes }
+import ./town { Town }
+
+const earliest_finish = 5 * 60  // Three in the morning.
+const most_encores = 1
+
+pub type Story {
+  pub readonly seed: Int,
+  pub readonly town: Town,
+  pub readonly night: Night,
+  pub readonly commission: Commission,
+}
+  claim @night.corner == @town.address and @night.clock + last_song_minutes <= dawn
+
+// Luck is rare this late in a night, so the seed chooses an ending to look for.
+const endings: List<Ending> = [:canceled, :stumbled, :steered, :steered]
+
+// Some towns let the band arrive by eleven, and some send it back to one balcony until dawn.
+fn is_worth_telling(played: Night) -> Bool {
+  played.clock >= earliest_finish
+    and played.visits.count(visit => visit.found is :already_serenaded) <= most_encores
+}
+
+pub fn Story.new(seed: Int) -> Story {
+  var rng = random.new(seed)
+  wanted = endings[rng.below(endings.size)]
+  loop {
+    place = town.invent(edit rng)
+    played = night.play(place)
+    if is_worth_telling(played) and played.ending() == wanted {
+      return Story { seed, town: place, night: played, commission: commission.invent(edit rng) }
+    }
+  }
+}
