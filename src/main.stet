@@ -1,8 +1,7 @@
 import cli
 import io
-import random
-import ./text_map
-import ./town
+import ./chronicle
+import ./story { Story }
 
 // Tells of one night in the life of a superb mariachi band with terrible directions.
 data Options {
@@ -14,9 +13,8 @@ Options is cli.Cli { seed as "-s --seed N", out as "-o --out FILE" }
 
 fn main() -> u8 {
   options = cli.read<Options>("balcony") catch e { return cli.report(e) }
-  var rng = random.new(options.seed else Random.below(1_000_000))
-  text = "{text_map.draw(town.invent(edit rng))}\n"
-  io.save_or_print(options.out?.path(), add => add(text)) catch e {
+  tale = Story(options.seed else Random.below(1_000_000))
+  io.save_or_print(options.out?.path(), add => add(chronicle.write(tale))) catch e {
     return io.report(1, "balcony: {e}")
   }
 
