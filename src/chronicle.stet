@@ -1,10 +1,19 @@
 // Writes up a night, in the voice of the guitarrón player.
 import ./prologue
-import ./prose { Pen }
+import ./prose { Pen, number, time }
+import ./serenade
 import ./story { Story }
 
 pub fn write(tale: Story) -> Text {
   var pen = Pen(tale.seed)
   prologue.write(edit pen, tale)
+  for index, visit in tale.night.visits {
+    pen.heading(
+      "Wrong balcony number {number(index + 1)}",
+      "{time(visit.arrived)}, at {tale.town.corner_name(visit.corner)}",
+    )
+    serenade.write(edit pen, tale, index)
+  }
+
   pen.text()
 }

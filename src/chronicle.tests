@@ -1,4 +1,5 @@
 import unicode
+import ./portraits
 
 test "every line fits the page, with no stray spaces" (seed: Int) {
   for line in write(Story(seed)).lines() {
@@ -11,4 +12,29 @@ test "the napkin keeps the right avenue" (seed: Int) {
   tale = Story(seed)
   avenue = tale.town.avenues[tale.town.address.column]
   expect write(tale).contains("Avenida {avenue}, at the corner of ~")
+}
+
+// Splits the chronicle at its headings. Part 0 is the title, and part 1 the napkin.
+fn chapters(tale: Story) -> List<Text> { write(tale).split_text("\n\n\n").map(part => "{part}") }
+
+fn on_one_line(text: Str) -> Text { text.words().list().join(" ") }
+
+test "each wrong balcony has its tears and its habit, and no song is played twice" (seed: Int) {
+  tale = Story(seed)
+  parts = chapters(tale)
+  var songs = Set<Text>()
+  for index, visit in tale.night.visits {
+    chapter = on_one_line(parts[index + 2])
+    tears = if visit.found is :already_serenaded {
+      "{visit.neighbor.title} wept again"
+    } else {
+      on_one_line(portraits.of(visit.neighbor).tears)
+    }
+
+    expect chapter.contains(tears) and chapter.contains(portraits.rule(visit.neighbor.habit))
+    song = parts[index + 2].lines().first_where(line => line.starts_with("      \""))
+      else panic("no song")
+    expect not songs.has(song)
+    songs.add(song)
+  }
 }

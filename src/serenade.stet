@@ -1,0 +1,233 @@
+// The scene under a wrong balcony: the song, the tears, and the habit.
+import ./commission { Song }
+import ./night { Visit }
+import ./portraits
+import ./prose { Pen, capitalized, time }
+import ./story { Story }
+
+// Tells of the serenade in `tale.night.visits[index]`.
+pub fn write(edit pen: Pen, tale: Story, index: Int) {
+  visit = tale.night.visits[index]
+  earlier = tale.night.visits[..index]
+  pen.paragraph("{arrival(edit pen, tale, visit, earlier)} {playing(edit pen)}")
+  song = pen.pick("song", repertoire)
+  pen.verse(["\"{song.title}\""] + song.lines.map(line => "  {line}"))
+
+  if visit.found is :already_serenaded {
+    pen.paragraph("""
+      {visit.neighbor.title} wept again, harder if anything, and said that one catches so much more
+      the second time. Having had a good walk to think it over, {visit.neighbor.pronoun.they} was
+      also ready with fresh directions. {capitalized(visit.neighbor.pronoun.they)} still
+      {portraits.rule(visit.neighbor.habit)}.
+      """)
+    return
+  }
+
+  portrait = portraits.of(visit.neighbor)
+  pen.paragraph("{weeping(edit pen, tale, visit)} {portrait.tears}")
+  pen.paragraph("{portrait.history} {diagnosis(edit pen, visit, earlier)}")
+}
+
+fn arrival(edit pen: Pen, tale: Story, visit: Visit, earlier: [Visit]) -> Text {
+  who = visit.neighbor
+  match visit.found {
+    :in_bed => pen.pick("arrival", [
+      "There were geraniums, and a lamp, and every reason for confidence.",
+      "It looked exactly like the balcony of somebody who is loved. They all do.",
+      "We formed our half circle, and Don Refugio shot his cuffs.",
+      "It had wrought iron, a birdcage with a cloth over it, and excellent acoustics.",
+      "A curtain stirred. Beto, who is young, said that he had a good feeling.",
+      "I will say for this balcony that it was exactly where we had been sent.",
+      "The moon was on it. We have been fooled by that before.",
+      "We tuned, though we did not need to, and straightened our hats, though they were straight.",
+      "There was washing on the rail that should have told us something.",
+      "Jasmine grew up one side of it, and I leaned on the other.",
+      "A cat was sitting on the rail with the air of having expected us.",
+      "La Nena looked up at it, and then at me, and tuned without a word.",
+    ])
+    :in_procession => {
+      member = tale.night.crowd.members.first_where(each => each.person == :neighbor(who))
+        else panic("this neighbor was found in the procession")
+      excuse = pen.pick("own house", [
+        "remarked that it was a handsome house, looked again, and asked us to wait",
+        "was the first to call for silence, and the last to recognize the curtains",
+        "threw a pebble at the shutters to save us time, then felt in a pocket and found the key",
+        "said that whoever lived there ought to water those ferns, and then went rather quiet",
+      ])
+      """
+        Nobody was home. {who.title}, who had been with us since {time(member.minute)}, {excuse}.
+        We gave {who.pronoun.them} time to get upstairs. A serenade is a serenade.
+        """
+    }
+    :already_serenaded => {
+      before = earlier.first_where(each => each.neighbor == who)
+        else panic("this neighbor has been serenaded")
+      """
+        I knew the geraniums. We had been here at {time(before.arrived)}, and {who.title}, who had
+        helped to lead us back, went upstairs without being asked. Don Refugio does not repeat a
+        song in one night, nor acknowledge a balcony twice.
+        """
+    }
+  }
+}
+
+fn playing(edit pen: Pen) -> Text {
+  pen.pick("playing", [
+    "Chema's entrance was so soft that it seemed to have been there already.",
+    "The violins went up in thirds, like two swallows with one idea.",
+    "We took it slowly, and I have never heard it better done.",
+    "Don Refugio held the high note until a dog three streets away gave up in admiration.",
+    "La Nena's vihuela ran underneath it all like water under a bridge.",
+    "There is a run for the guitarrón in the ninth bar. I do not wish to boast.",
+    "We breathed together, as we do, and the whole street leaned in.",
+    "Beto took the second verse, and for once sounded as if something had happened to him.",
+    "It was flawless. I mention this only because it was the one thing that was.",
+    "We played it in G, which is a key that forgives everybody.",
+    "The last chord hung in the street so long that we could have walked off and left it.",
+    "Chema pointed the bell at the stars, and they had nothing to add.",
+  ])
+}
+
+fn weeping(edit pen: Pen, tale: Story, visit: Visit) -> Text {
+  beloved = tale.commission.sweetheart.name
+  who = "{visit.neighbor.title}, {visit.neighbor.trade}"
+  if visit.found is :in_procession {
+    return pen.pick("known tears", [
+      "Out came {who}, a little short of breath, and burst into tears.",
+      "It is different when it is your own balcony. {who}, wept like a gutter.",
+      "We knew who it would be, and still it was affecting to see {who}, come out in tears.",
+    ])
+  }
+
+  pen.pick("tears", [
+    "The shutters opened on {who}, in tears.",
+    "It was not {beloved}. It was {who}, weeping openly.",
+    "Something dripped on my hat. Above it was {who}.",
+    "A sob came from overhead, and after it {who}.",
+    "\"{beloved}?\" called Don Refugio. \"No,\" wept {who}, \"but go on.\"",
+    "We had reduced to tears, at some expense of talent, {who}.",
+    "A handkerchief appeared, and then, by stages, {who}.",
+    "The person crying into the flowerpots proved to be {who}.",
+    "Nobody could have mistaken {who}, for {beloved}, even through so many tears.",
+    "The lamp was lifted, and shone on the wet face of {who}.",
+  ])
+}
+
+// Spells the habit out, and points to anyone we've met who shares it.
+fn diagnosis(edit pen: Pen, visit: Visit, earlier: [Visit]) -> Text {
+  habit = visit.neighbor.habit
+  fault = "{visit.neighbor.pronoun.they} {portraits.rule(habit)}"
+  if earlier.last_where(each => each.neighbor.habit == habit) is some(other) {
+    return pen.pick("shared habit", [
+      "Like {other.neighbor.title}, then, {fault}.",
+      "So {fault}. We already had {other.neighbor.title} for that.",
+      "The result is that {fault}, just as {other.neighbor.title} does. Each thinks the other unreliable.",
+      "In short, {fault}. You will remember {other.neighbor.title}. I did.",
+    ])
+  }
+
+  pen.pick("habit", [
+    "In consequence {fault}.",
+    "It follows that {fault}. Kindly remember this, as we did not.",
+    "And so, without fail, {fault}.",
+    "When it comes to directions, {fault}. You could set a watch by it.",
+    "The whole town knows that {fault}, and the whole town is too polite to say so.",
+    "That is why {fault}.",
+    "I know now that {fault}.",
+  ])
+}
+
+// The songs that bring a person to the window. The client's own is saved for the right house.
+const repertoire: List<Song> = [
+  Song {
+    title: "Open, If Only an Inch",
+    lines: [
+      "I don't ask for the door, I don't ask for the key,",
+      "only leave me the width of a sigh.",
+    ],
+  },
+  Song {
+    title: "The Ungrateful Dove",
+    lines: [
+      "I fed you all winter, my dove, from my hand,",
+      "and you nest on the roof of my cousin.",
+    ],
+  },
+  Song {
+    title: "Four Walls and Your Absence",
+    lines: ["I have set two cups on the table again,", "and I drink from them both, to be fair."],
+  },
+  Song {
+    title: "Lie to Me Slower",
+    lines: [
+      "I know that it's false that you love me, my own,",
+      "but you say it too fast to enjoy.",
+    ],
+  },
+  Song {
+    title: "The Horse Knows the Way",
+    lines: ["I swore that I'd never come back to your street,", "but nobody swore in the horse."],
+  },
+  Song {
+    title: "Little Green Lime",
+    lines: ["So small and so bitter, so hard to get at,", "and nothing tastes right without you."],
+  },
+  Song {
+    title: "I Am Perfectly Well",
+    lines: [
+      "I have not thought of you once since the spring,",
+      "as I tell the whole bar every night.",
+    ],
+  },
+  Song {
+    title: "Moon, Mind Your Business",
+    lines: ["Moon, you have seen me here seven nights running.", "Moon, have you nowhere to be?"],
+  },
+  Song {
+    title: "Bury Me Near the Bus Stop",
+    lines: [
+      "Lay me down where the six-fifteen passes, my friends,",
+      "for she sometimes gets off with her shopping.",
+    ],
+  },
+  Song {
+    title: "Your Mother Was Right",
+    lines: ["She said I was idle, she said I was poor,", "she said I'd be back. Here I am."],
+  },
+  Song {
+    title: "The Well",
+    lines: ["I let down my heart on a very long rope,", "and I'm listening still for the splash."],
+  },
+  Song {
+    title: "Half a Tortilla",
+    lines: ["I had little enough, and I tore it in two,", "and I found I had more than before."],
+  },
+  Song {
+    title: "Ashes of Tuesday",
+    lines: [
+      "You left on a Monday. I bore it quite well.",
+      "It's the rest of the week that I mind.",
+    ],
+  },
+  Song {
+    title: "Sleep, Then",
+    lines: [
+      "If you're dreaming of someone, dream on, I can wait,",
+      "and I hope he is kind, and looks like me.",
+    ],
+  },
+  Song {
+    title: "The Swallow's Forwarding Address",
+    lines: [
+      "Every year she comes back to the very same eave.",
+      "Who tells her? And would he tell me?",
+    ],
+  },
+  Song {
+    title: "Rain on the Other Roof",
+    lines: [
+      "It is raining on your house and raining on mine,",
+      "so we still have that much in common.",
+    ],
+  },
+]
