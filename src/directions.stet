@@ -41,11 +41,11 @@ pub proof fn right_directions_arrive(
 pub table Habit | summary: Str {
   mirror        | "swaps left and right"
   old_bakery    | "goes by the old bakery"
-  about_face    | "sets off the opposite way"
-  weathercock   | "is a quarter turn clockwise"
-  transposer    | "swaps the two numbers"
-  overshoot     | "adds one after the turn"
-  shortcut      | "takes one off before the turn"
+  about_face    | "goes the opposite way"
+  weathercock   | "is a quarter turn out"
+  transposer    | "swaps the numbers"
+  overshoot     | "adds one at the end"
+  shortcut      | "takes one off first"
 }
 
 // What someone with this habit makes of the directions.
