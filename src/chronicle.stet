@@ -1,11 +1,12 @@
 // Writes up a night, in the voice of the guitarrón player.
+import ./conference { Gossip }
 import ./prologue
 import ./prose { Pen, number, time }
 import ./serenade
 import ./story { Story }
 
 pub fn write(tale: Story) -> Text {
-  var pen = Pen(tale.seed)
+  var pen = Pen(tale.seed), gossip = Gossip {}
   prologue.write(edit pen, tale)
   for index, visit in tale.night.visits {
     pen.heading(
@@ -13,6 +14,7 @@ pub fn write(tale: Story) -> Text {
       "{time(visit.arrived)}, at {tale.town.corner_name(visit.corner)}",
     )
     serenade.write(edit pen, tale, index)
+    conference.write(edit pen, edit gossip, visit)
   }
 
   pen.text()

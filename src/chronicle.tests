@@ -1,4 +1,6 @@
 import unicode
+import ./ledger
+import ./neighbors
 import ./portraits
 
 test "every line fits the page, with no stray spaces" (seed: Int) {
@@ -36,5 +38,22 @@ test "each wrong balcony has its tears and its habit, and no song is played twic
       else panic("no song")
     expect not songs.has(song)
     songs.add(song)
+  }
+}
+
+test "each resident gives directions aloud, and comes down with their household" (seed: Int) {
+  tale = Story(seed)
+  parts = chapters(tale)
+  for index, visit in tale.night.visits {
+    chapter = on_one_line(parts[index + 2])
+    said = visit.said
+    expect chapter.contains("From the {ledger.place_name(said.from)}, ")
+    expect chapter.contains(
+      "{prose.counted(said.first, "block")} {said.heading.name}, turn {said.turn.name}"
+    )
+    expect chapter.contains("Forgive me") == (visit.planted is not none)
+    if visit.found is :in_bed {
+      expect chapter.contains(neighbors.company(visit.neighbor).who)
+    }
   }
 }
