@@ -1,5 +1,6 @@
 // Writes up a night, in the voice of the guitarrón player.
 import ./conference { Gossip }
+import ./march
 import ./prologue
 import ./prose { Pen, number, time }
 import ./serenade
@@ -15,6 +16,7 @@ pub fn write(tale: Story) -> Text {
     )
     serenade.write(edit pen, tale, index)
     conference.write(edit pen, edit gossip, visit)
+    march.write(edit pen, tale, index)
   }
 
   pen.text()

@@ -57,3 +57,26 @@ test "each resident gives directions aloud, and comes down with their household"
     }
   }
 }
+
+test "everyone who's woken by a jam is seen to join, on that walk" (seed: Int) {
+  tale = Story(seed)
+  parts = chapters(tale)
+  for index, visit in tale.night.visits {
+    chapter = on_one_line(parts[index + 2]).lower_ascii()
+    for jam in visit.steps.filter_map(step => step.jam) {
+      expect chapter.contains(jam.alley.name.lower_ascii())
+      for each in jam.woken {
+        expect chapter.contains("{each.title}, {each.trade} (with".lower_ascii())
+      }
+    }
+  }
+}
+
+test "midnight strikes once, and the trumpet changes hands only if the sweetheart came" (
+  seed: Int,
+) {
+  tale = Story(seed)
+  text = on_one_line(write(tale))
+  expect text.count("The church struck midnight") == 1
+  expect text.contains("I handed over the spare trumpet") == tale.night.crowd.has(:sweetheart)
+}

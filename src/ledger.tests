@@ -10,6 +10,7 @@ fn sample() -> Visit {
   Visit {
     corner: Corner { column: 0, row: 0 },
     arrived: 0,
+    departed: 28,
     neighbor: :fulgencio,
     found: :in_bed,
     meant,

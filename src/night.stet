@@ -36,6 +36,7 @@ pub data Amendment { helper: Neighbor, result: Directions }
 pub data Visit {
   corner: Corner,
   arrived: Int,
+  departed: Int,
   neighbor: Neighbor,
   found: Found,
   meant: Directions,
@@ -184,11 +185,13 @@ fn Night.after_visit(self, town: Town, bassist: Bassist) -> Night {
     result: amend_all(habits[..i + 1], heard),
   })
 
+  departed = night.clock
   heads = night.crowd.heads()
   steps = night.march(town, followed.follow(corner, town.site_of(followed.from)))
   night.visits.push(Visit {
     corner,
     arrived,
+    departed,
     neighbor,
     found,
     meant,
