@@ -1,5 +1,6 @@
 // Writes up a night, in the voice of the guitarrón player.
 import ./conference { Gossip }
+import ./finale
 import ./march
 import ./prologue
 import ./prose { Pen, number, time }
@@ -19,5 +20,6 @@ pub fn write(tale: Story) -> Text {
     march.write(edit pen, tale, index)
   }
 
+  finale.write(edit pen, tale, gossip)
   pen.text()
 }

@@ -80,3 +80,31 @@ test "midnight strikes once, and the trumpet changes hands only if the sweethear
   expect text.count("The church struck midnight") == 1
   expect text.contains("I handed over the spare trumpet") == tale.night.crowd.has(:sweetheart)
 }
+
+test "the client's song is sung once, at the right balcony" (seed: Int) {
+  tale = Story(seed)
+  parts = chapters(tale)
+  last_scene = parts[parts.size - 2]
+  expect last_scene.lines()[1].ends_with(tale.town.corner_name(tale.town.address))
+  for line in tale.commission.song.lines {
+    expect last_scene.contains(line) and parts.count(part => part.contains(line)) == 1
+  }
+
+  expect last_scene.contains("\"Yes?\" said the person") == tale.night.crowd.has(:sweetheart)
+}
+
+test "the roll names everyone once, and adds up" (seed: Int) {
+  tale = Story(seed)
+  parts = chapters(tale)
+  rows = parts[parts.size - 1].lines().filter(line => line.starts_with("  "))
+  story_so_far = on_one_line(parts[..parts.size - 1].join(" "))
+  for neighbor in neighbors.Neighbor.all {
+    times_listed = rows.count(row => row.contains(neighbor.title))
+    expect times_listed == if story_so_far.contains(neighbor.title) { 1 } else { 0 }
+  }
+
+  expect rows.any(row => row.contains(tale.commission.sweetheart.name))
+    == story_so_far.contains("I handed over the spare trumpet")
+  heads = rows[1..].map(row => row.last_bytes(3).trim().to_int() else panic("no count"))
+  expect heads[..heads.size - 1].sum() == heads[heads.size - 1]
+}
