@@ -1,0 +1,131 @@
+// An attentive reader, who has nothing but the printed chronicle. It reads the map, learns each
+// habit from the prose, listens to the directions, and says where the band will end up. It skips
+// the ledgers and the walks, and shares no code with the simulation.
+import ./chronicle
+import ./story { Story }
+
+data Spot { x: Int, y: Int }
+data Atlas { avenues: List<Text>, calles: List<Text>, marks: Map<Text, Spot> }
+
+fn read_map(chapter: Str) -> Atlas {
+  lines = chapter.lines()
+  top = lines.find_where(line => line.contains("-----o") or line.contains(".....o"))
+    else panic("no map")
+  var atlas = Atlas {
+    avenues: lines[top - 1].words().map(word => "{word}"),
+    calles: [],
+    marks: Map(),
+  }
+
+  for y in 0..5 {
+    line = lines[top + 3 * y]
+    atlas.calles.push(line.words().first() else panic("no name"))
+    for x in 0..6 {
+      sign = line.char_list()[12 + 11 * x]
+      if sign != 'o' { atlas.marks["{sign}"] = Spot { x, y } }
+    }
+  }
+
+  atlas
+}
+
+fn Atlas.name(self, spot: Spot) -> Text { "{@avenues[spot.x]} and {@calles[spot.y]}" }
+
+// `way` counts quarter turns clockwise from north, and `turn` is 1 for right and 3 for left.
+data Heard { sign: Text, first: Int, way: Int, turn: Int, second: Int }
+
+const numbers: List<Text> = [
+  "no", "one", "two", "three", "four", "five", "six", "seven", "eight", "nine", "ten", "eleven",
+]
+
+fn read_count(text: Str) -> Int {
+  if text.strip_prefix("minus ") is some(rest) { return -read_count(rest) }
+  numbers.find_where(word => text.starts_with("{word} block")) else panic("not a count")
+}
+
+fn after(text: Str, cue: Str) -> Str { text.cut_text(cue).1 else panic("a cue is missing") }
+
+// Reads "church, two blocks north, turn left, and one block".
+fn read_directions(text: Str) -> Heard {
+  [place, first, turn, second, ..] = text.split_text(", ") else panic("too short")
+  Heard {
+    sign: if place == "church" { "+" } else { place.first_bytes(1).upper_ascii() },
+    first: read_count(first),
+    way: ["north", "east", "south", "west"].find_where(word => first.ends_with(word))
+      else panic("no heading"),
+    turn: if turn == "turn right" { 1 } else { 3 },
+    second: read_count(after(second, "and ")),
+  }
+}
+
+table Quirk | cue: Str {
+  sides     | "says left for right"
+  bakery    | "calls the dentist's the bakery"
+  opposite  | "in exactly the opposite direction"
+  quarter   | "east for north, south for east"
+  numbers   | "each in the other's place"
+  more      | "adds one block after the turn"
+  less      | "takes off one block before the turn"
+}
+
+fn Heard.suffer(edit self, quirk: Quirk) {
+  match quirk {
+    :sides => @turn = 4 - @turn
+    :bakery => @sign = if @sign == "B" { "D" } else if @sign == "D" { "B" } else { @sign }
+    :opposite => @way = (@way + 2) % 4
+    :quarter => @way = (@way + 1) % 4
+    :numbers => swap(edit @first, edit @second)
+    :more => @second += 1
+    :less => @first -= 1
+  }
+}
+
+fn pace(edit spot: Spot, edit way: Int, blocks: Int) {
+  for _ in 0..blocks.abs() {
+    var dx = [0, 1, 0, -1][way] * blocks.sign(), dy = [-1, 0, 1, 0][way] * blocks.sign()
+    if not (0 <= spot.x + dx < 6 and 0 <= spot.y + dy < 5) {
+      way = (way + 2) % 4
+      dx = -dx
+      dy = -dy
+    }
+
+    spot = Spot { x: spot.x + dx, y: spot.y + dy }
+  }
+}
+
+fn Atlas.destination(self, heard: Heard) -> Spot {
+  var spot = @marks.get(heard.sign) else panic("not on the map"), way = heard.way
+  pace(edit spot, edit way, heard.first)
+  way = (way + heard.turn) % 4
+  pace(edit spot, edit way, heard.second)
+  spot
+}
+
+test "an attentive reader can foresee every balcony" (seed: Int) {
+  text = chronicle.write(Story(seed))
+  chapters = text.split_text("\n\n\n")
+  atlas = read_map(chapters[1])
+  napkin = after(chapters[1], "Avenida ").cut(',').0
+  var foreseen: Text = "{napkin} and {atlas.calles[0]}"
+  var helpers = Map<Text, Quirk>()  // By the corner that they live on.
+
+  for chapter in chapters[2..chapters.size - 2] {
+    home = after(chapter.lines()[1], ", at ")
+    expect home == foreseen
+
+    // The habit has to be explained before the directions are given.
+    words = chapter.words().list().join(" ")
+    (before, some(spoken)) = words.cut_text("\"From the ") else panic("no directions")
+    [quirk] = Quirk.all.filter(each => before.contains(each.cue)) else panic("not one habit")
+    var heard = read_directions(spoken.cut_text("surely it's from the ").1 else spoken)
+    for corner, habit in helpers {
+      if corner != home { heard.suffer(habit) }
+    }
+
+    expect helpers.get_or_insert(home, quirk) == quirk
+    foreseen = atlas.name(atlas.destination(heard))
+  }
+
+  expect foreseen == atlas.name(atlas.marks.get("*") else panic("no right balcony"))
+  expect chapters[chapters.size - 2].lines()[1].ends_with(", at {foreseen}")
+}
