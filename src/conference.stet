@@ -194,7 +194,8 @@ fn quarrel(edit pen: Pen, edit gossip: Gossip, visit: Visit) -> Text {
         unsays, and for once this left something correct.
         """,
       """
-        {holder}, who has never forgiven {culprit} for {cause}, seized the chance to contradict, and
+        {holder}, who has never forgiven {culprit} in the matter of {cause},
+          seized the chance to contradict, and
         was accidentally right.
         """,
       """

@@ -21,7 +21,7 @@ pub fn write(edit pen: Pen, tale: Story, gossip: Gossip) {
   write_answer(edit pen, tale)
   pen.paragraph(reconciliation(gossip))
 
-  pen.heading("The roll", "{time(dawn)}, on the steps of the bakery (the present one)")
+  pen.heading("The roll", "Sunup, on the steps of the bakery (the present one)")
   pen.paragraph("Don Refugio will not dismiss a company without counting it.")
   pen.verbatim(roll(tale))
   write_farewell(edit pen, tale)
@@ -46,7 +46,7 @@ fn proof_of_address(edit pen: Pen) -> Text {
   pen.pick("proof", [
     "Don Refugio held the napkin up to the street sign, and the blot was just the right length.",
     "The name was on a tile beside the door, in large, dry letters.",
-    "We knew it at once, because every one of our helpers said that it couldn't be.",
+    "It was a plain little balcony with one geranium. I would not have looked at it twice.",
   ])
 }
 
@@ -71,7 +71,7 @@ fn write_discovery(edit pen: Pen, tale: Story) {
 
   pen.paragraph("\"Yes?\" said the person with the spare trumpet.")
   pen.paragraph("""
-    I turned round, for the first time since midnight, and there stood somebody with
+    I took my first proper look, and there stood somebody with
     {tale.commission.mark}. It was put to the helpers that they must have known. They said that of
     course they had, now that they looked, but that we had only ever asked where {they} lived. It
     was put to {beloved.name} that {they} might have spoken. {capitalized(they)} said that {they} had
@@ -172,8 +172,8 @@ fn write_farewell(edit pen: Pen, tale: Story) {
   }
 
   pen.paragraph("""
-    Nobody was lost, apart from in the obvious sense. We had walked {blocks} blocks to reach the
-    house, which is {direct} from the cantina. {trumpet}
+    Nobody was lost, apart from in the obvious sense. We had walked {counted(blocks, "block")} to
+    reach the house, which is {number(direct)} from the cantina. {trumpet}
     """)
 
   pen.paragraph(pen.pick("farewell", [

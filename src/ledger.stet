@@ -51,7 +51,7 @@ pub fn amendments(visit: Visit) -> List<Change> {
   changes
 }
 
-// A change that puts right all that it touches, and who had last put that wrong.
+// A change that puts right all that it touches, and who had last put just those parts wrong.
 pub data Cancellation { change: Change, culprit: Neighbor }
 
 pub fn cancellations(visit: Visit) -> List<Cancellation> {
@@ -67,7 +67,7 @@ pub fn cancellations(visit: Visit) -> List<Cancellation> {
 
     cause = changes[..i].last_where(other => other.parts().any(part => parts.has(part)))
       else panic("somebody put it wrong")
-    found.push(Cancellation { change, culprit: cause.who })
+    if cause.parts() == parts { found.push(Cancellation { change, culprit: cause.who }) }
   }
 
   found

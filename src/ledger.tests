@@ -43,3 +43,17 @@ test "the second mirror cancels the first" {
   expect cancellations(sample()).map(each => (each.change.who, each.culprit))
     == [(:chayo, :fulgencio)]
 }
+
+test "mending half of a swap isn't a cancellation" {
+  swapped = Directions { ..meant, first: 3, second: 2 }
+  trimmed = Directions { ..swapped, first: 2 }
+  visit = Visit {
+    ..sample(),
+    neighbor: :ibarra,
+    said: swapped,
+    amendments: [Amendment { helper: :abundio, result: trimmed }],
+    followed: trimmed,
+  }
+
+  expect cancellations(visit).is_empty()
+}

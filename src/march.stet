@@ -169,7 +169,7 @@ fn write_midnight(edit pen: Pen, tale: Story) {
   if not tale.night.crowd.has(:sweetheart) {
     pen.paragraph("""
       {bells} {capitalized(counted(corner.blocks_to(tale.town.address), "block"))} away, I am told,
-      somebody woke, listened, was just too far off to hear anything, and turned over. I moved the
+      somebody woke, listened, was too far off to hear anything, and turned over. I moved the
       spare trumpet to my other arm.
       """)
     return
@@ -185,8 +185,8 @@ fn write_midnight(edit pen: Pen, tale: Story) {
 fn glimpse(edit pen: Pen, tale: Story) -> Text {
   pen.pick("glimpse", [
     """
-      The person with the spare trumpet asked me who all this was for. I said that it was
-      confidential.
+      The person with the spare trumpet asked me what this {tale.commission.sweetheart.name} was
+      like. I said, on the evidence, a great deal of trouble.
       """,
     "The spare trumpet was keeping up well, and had begun to hum the second violin part.",
     "At the back I could make out the spare trumpet, and {tale.commission.mark}.",

@@ -1,6 +1,6 @@
 // The title, the napkin, and all that a reader needs to know about the town.
 import ./night { alley_capacity }
-import ./prose { Pen, number, time }
+import ./prose { Pen, counted, number, time }
 import ./story { Story }
 import ./text_map
 import ./town { boundary }
@@ -19,6 +19,11 @@ pub fn write(edit pen: Pen, tale: Story) {
     As for the napkin, Don Refugio has one rule for a smudged part, and in forty years he has never
     departed from it. He studied the blot, folded it into his breast pocket, and raised his bow.
     "Avenida {tale.town.avenues[tale.town.address.column]}," he said. "From the top."
+    """)
+
+  pen.paragraph("""
+    We took {counted(tale.night.opening.size, "block")} to get there, five musicians in silver
+    buttons, with the whole night before us.
     """)
 }
 
