@@ -1,21 +1,45 @@
 import cli
 import io
 import ./chronicle
+import ./picture
 import ./story { Story }
 
 // Tells of one night in the life of a superb mariachi band with terrible directions.
 data Options {
   seed: Int?,      // which night to tell (default: any)
   out: cli.File?,  // save the chronicle here, and don't print it
+  map: cli.File?,  // also save a map of the night's walking here, as SVG
 }
 
-Options is cli.Cli { seed as "-s --seed N", out as "-o --out FILE" }
+Options is cli.Cli {
+  seed as "-s --seed N", out as "-o --out FILE", map as "-m --map FILE"
+}
+
+type MapWouldReplaceChronicle {}
+
+fn tell(options: Options) {
+  tale = Story(options.seed else Random.below(1_000_000))
+  io.save_or_print(options.out?.path(), add => add(chronicle.write(tale)))
+
+  map = options.map else return
+
+  // Two names can only be compared once the file exists.
+  if options.out is some(out) and io.is_same_file(out.path(), map.path()) {
+    fail MapWouldReplaceChronicle {}
+  }
+
+  io.save_or_print(map.path(), add => add(picture.draw(tale)))
+}
 
 fn main() -> u8 {
   options = cli.read<Options>("balcony") catch e { return cli.report(e) }
-  tale = Story(options.seed else Random.below(1_000_000))
-  io.save_or_print(options.out?.path(), add => add(chronicle.write(tale))) catch e {
-    return io.report(1, "balcony: {e}")
+  tell(options) catch e {
+    return match e {
+      io.Error(reason) => io.report(1, "balcony: {reason}")
+      MapWouldReplaceChronicle(_) => {
+        io.report(2, "balcony: --map and --out are the same file, so only the chronicle was saved")
+      }
+    }
   }
 
   0

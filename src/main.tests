@@ -28,3 +28,17 @@ test "a bad option exits with 2, and a file that can't be saved with 1" with sce
     }
   })
 }
+
+test "--map saves a picture, and leaves the chronicle as it was" with scenarios {
+  with_tool(() => {
+    expect run_command("--seed 7 --map night.svg") == run_command("--seed 7")
+    expect read_file("night.svg") is some(svg) and svg.starts_with("<svg")
+  })
+}
+
+test "the map never replaces the chronicle" with scenarios {
+  with_tool(() => {
+    expect run_command("--seed 7 --out night --map ./night").exit_code == 2
+    expect read_file("night") == run_command("--seed 7").stdout
+  })
+}

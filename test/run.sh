@@ -8,3 +8,6 @@ cmp printed.txt saved.txt
 grep -q 'the right balcony' saved.txt
 
 "$PROGRAM" --help | grep -q usage
+
+"$PROGRAM" --seed 7 --map night.svg > /dev/null
+grep -q '</svg>' night.svg
