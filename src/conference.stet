@@ -137,7 +137,7 @@ fn debuts(edit pen: Pen, edit gossip: Gossip, visit: Visit) -> Text {
   if sentences.is_empty() {
     return pen.pick("no debut", [
       "Nobody said anything that we had not heard before.",
-      "Everyone was true to form.",
+      "All were true to form.",
       "It went as you would expect.",
     ])
   }
@@ -245,6 +245,13 @@ fn write_rescue(edit pen: Pen, visit: Visit, planted: Directions) {
     last to first, spoiling it by exactly as much as each of them would improve it. I played a low
     G for silence.
     """)
+
+  if planted == visit.meant {
+    pen.paragraph("""
+      It came out unchanged. Between them they had arrived at perfect balance, and there was nothing
+      for it but to tell the truth.
+      """)
+  }
 
   pen.paragraph("""
     "Forgive me," I said, "but surely it's from the {place_name(planted.from)}, {legs(planted)}."

@@ -31,7 +31,7 @@ fn arrival(tale: Story) -> Text {
   match tale.night.ending() {
     :canceled => """
       And so we arrived, by the shortest way from the landmark, like people who knew what they were
-      doing. Each of our helpers privately takes the credit, and each is essential to the result.
+      doing. Each of our helpers privately takes the credit.
       """
     :stumbled => """
       Those directions were wrong. I want that on record: you have seen the accounts. But the town

@@ -67,7 +67,10 @@ pub fn cancellations(visit: Visit) -> List<Cancellation> {
 
     cause = changes[..i].last_where(other => other.parts().any(part => parts.has(part)))
       else panic("somebody put it wrong")
-    if cause.parts() == parts { found.push(Cancellation { change, culprit: cause.who }) }
+    was_right = parts.all(part => part.of(cause.before) == part.of(visit.meant))
+    if was_right and cause.parts() == parts {
+      found.push(Cancellation { change, culprit: cause.who })
+    }
   }
 
   found

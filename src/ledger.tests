@@ -57,3 +57,18 @@ test "mending half of a swap isn't a cancellation" {
 
   expect cancellations(visit).is_empty()
 }
+
+test "when it takes three to come full circle, no two of them cancel" {
+  visit = Visit {
+    ..sample(),
+    neighbor: :zamudio,
+    said: Directions { ..meant, heading: :south },
+    amendments: [
+      Amendment { helper: :robles, result: Directions { ..meant, heading: :west } },
+      Amendment { helper: :ulloa, result: meant },
+    ],
+    followed: meant,
+  }
+
+  expect cancellations(visit).is_empty()
+}

@@ -2,7 +2,7 @@
 import ./commission { Song }
 import ./night { Visit }
 import ./portraits
-import ./prose { Pen, capitalized, time }
+import ./prose { Pen, time }
 import ./story { Story }
 
 // Tells of the serenade in `tale.night.visits[index]`.
@@ -17,7 +17,7 @@ pub fn write(edit pen: Pen, tale: Story, index: Int) {
     pen.paragraph("""
       {visit.neighbor.title} wept again, harder if anything, and said that one catches so much more
       the second time. Having had a good walk to think it over, {visit.neighbor.pronoun.they} was
-      also ready with fresh directions. {capitalized(visit.neighbor.pronoun.they)} still
+      also ready with fresh directions. As before, {visit.neighbor.pronoun.they}
       {portraits.rule(visit.neighbor.habit)}.
       """)
     return
