@@ -15,3 +15,18 @@
 4. Anyone who joins stays accounted for: nobody vanishes, and nobody is counted twice.
 5. The band walks along real streets, a block at a time, and never leaves town.
 6. The same seed tells the same night.
+
+## Other rules
+- The band sets out at ten, and dawn is at six.
+- A seed skips towns whose night would end before three, or would go back to a balcony more than
+  once. It also fixes the kind of ending: the guitarrón player steps in on about half of all nights.
+- The first wrong balcony is always at the north end of the right avenue, by the leader's habit.
+- At the edge of town the band turns about and walks the blocks that are left. A negative number of
+  blocks is walked backward, and a turn is taken from whichever way the band is facing.
+- Neighbors give directions from their nearest landmark, except that those who go by the old bakery
+  always start there. Nobody amends their own directions.
+- A neighbor who is already in the procession goes back upstairs to be serenaded.
+- Only the midnight bells and the client's song wake the sweetheart. Jams don't.
+- Head counts include the five musicians and each household, but no animals.
+- `--out` and `--map` replace files that exist. If they name the same file, it gets the chronicle,
+  and the exit code is 2.

@@ -240,10 +240,10 @@ fn write_rescue(edit pen: Pen, visit: Visit, planted: Directions) {
 
   pen.paragraph("""
     It would have been useless to announce the right directions, since they would only have been
-    corrected. So I took what {visit.neighbor.title} had said, and subtracted {visit.neighbor.title}.
-    That gave me the truth. Then I ran the truth backward through {counted(visit.amendments.size, "helper")},
-    last to first, spoiling it by exactly as much as each of them would improve it. I played a low
-    G for silence.
+    corrected. So I took what {visit.neighbor.title} had said, and subtracted
+    {visit.neighbor.title}. That gave me the truth. Then I ran the truth backward through
+    {counted(visit.amendments.size, "helper")}, last to first, spoiling it by exactly as much as
+    each of them would improve it. I played a low G for silence.
     """)
 
   if planted == visit.meant {
