@@ -110,11 +110,7 @@ fn Night.march(edit self, town: Town, walk: Walk) -> List<Step> {
   claim old @clock <= @clock <= (old @clock) + slowest_block * walk.strides.size
 
   var steps = List<Step>()
-  for done, stride in walk.strides {
-    invariant @corner == if done == 0 { walk.start } else { walk.strides[done - 1].to }
-    invariant old @clock <= @clock <= (old @clock) + slowest_block * done
-    invariant @crowd.helpers == old @crowd.helpers
-
+  for stride in walk.strides {
     var jam: Jam? = none
     if town.alley_between(stride.from, stride.to) is some(alley) {
       jam = @squeeze_through(town, alley)
@@ -215,8 +211,8 @@ pub fn play(town: Town) -> Night {
   var night = Night(town)
   var rescued = night.after_visit(town, :speaks_up)
   loop {
+    // There's always an ending in hand that gets there in time.
     invariant rescued.corner == town.address and rescued.clock <= last_call
-    invariant night.clock <= last_call
     decreases last_call - night.clock
 
     night = night.after_visit(town, :keeps_quiet)

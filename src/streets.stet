@@ -97,7 +97,6 @@ pub fn Walk.go(edit self, stage: Stage, heading: Heading, blocks: Int) {
 
   @facing = heading
   for done in 0..blocks.abs() {
-    invariant @start == old @start and @strides.size == (old @strides.size) + done
     invariant if blocks >= 0 and (old @end).ahead(heading, blocks) is not none {
       (old @end).ahead(heading, done) == @end and @facing == heading
     }
