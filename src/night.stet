@@ -73,6 +73,7 @@ fn Night.new(town: Town) -> Night {
 // Lets time pass where the band stands. Nothing wakes the sweetheart but the midnight bells.
 fn Night.spend(edit self, town: Town, minutes: Int) {
   claim @clock == (old @clock) + minutes and @corner == old @corner
+  claim @crowd.members.starts_with(old @crowd.members)
   claim @crowd.helpers == old @crowd.helpers
 
   if @clock < midnight <= @clock + minutes {
@@ -87,6 +88,7 @@ fn Night.spend(edit self, town: Town, minutes: Int) {
 
 fn Night.squeeze_through(edit self, town: Town, alley: Alley) -> Jam? {
   claim old @clock <= @clock <= (old @clock) + jam_minutes and @crowd.helpers == old @crowd.helpers
+  claim @crowd.members.starts_with(old @crowd.members)
 
   heads = @crowd.heads()
   if heads <= alley_capacity { return none }
@@ -108,6 +110,7 @@ fn Night.march(edit self, town: Town, walk: Walk) -> List<Step> {
   proved require walk.start == @corner
   claim @corner == walk.end and @crowd.helpers == old @crowd.helpers
   claim old @clock <= @clock <= (old @clock) + slowest_block * walk.strides.size
+  claim @crowd.members.starts_with(old @crowd.members)
 
   var steps = List<Step>()
   for stride in walk.strides {
@@ -140,6 +143,7 @@ type Bassist = keeps_quiet | speaks_up
 // Serenades the wrong balcony that the band is under, and follows the directions that it yields.
 fn Night.after_visit(self, town: Town, bassist: Bassist) -> Night {
   claim result.clock > @clock
+  claim result.crowd.members.starts_with(@crowd.members)  // Nobody is lost along the way.
 
   // Whoever the helpers are, the guitarrón player gets the band there, by a short way.
   claim if bassist is :speaks_up { result.corner == town.address }
