@@ -1,5 +1,6 @@
 // Directions, the habits that spoil them, and how to spoil them in advance so that the habits
 // put them right.
+import ./rules
 import ./streets { Corner, Heading, Side, Walk }
 
 // The dentist's is where the bakery used to be.
@@ -10,6 +11,8 @@ pub data Directions { from: Landmark, heading: Heading, first: Int, turn: Side, 
 
 // The right directions from a landmark, which stands at `start`, to `goal`.
 pub fn between(from: Landmark, start: Corner, goal: Corner, is_across_first: Bool) -> Directions {
+  claim result.from == from and rules.leads_to(result, start, goal)
+
   across = streets.run_across(start, goal)
   along = streets.run_along(start, goal)
   (first, second) = if is_across_first { (across, along) } else { (along, across) }
@@ -19,7 +22,7 @@ pub fn between(from: Landmark, start: Corner, goal: Corner, is_across_first: Boo
 
 // Walks from `here` to the landmark, which stands at `start`, and then does exactly as told.
 pub fn Directions.follow(self, here: Corner, start: Corner) -> Walk {
-  claim result.start == here
+  claim result.start == here and rules.leads_to(self, start, result.end)
   claim result.strides.size == here.blocks_to(start) + @first.abs() + @second.abs()
 
   var walk = streets.shortest_walk(here, start)
@@ -50,6 +53,8 @@ pub table Habit | summary: Str {
 
 // What someone with this habit makes of the directions.
 pub fn Habit.amend(self, heard: Directions) -> Directions {
+  claim rules.is_true_to_habit(self, heard, result)
+
   // A habit is dependable. The only one that can sleep is the bakery's, when it isn't in question.
   claim (result == heard) == match self {
     :old_bakery => heard.from is :cantina | :church

@@ -1,4 +1,5 @@
 // The grid of streets, and how a band walks on it. North is up, and row 0 is the top of town.
+import ./rules { after_block, after_blocks, pose }
 
 pub const column_count = 6
 pub const row_count = 5
@@ -77,6 +78,9 @@ pub fn Walk.new(start: Corner) -> Walk { Walk { start, end: start } }
 
 // Walks one block, forward or backward. Where the street ends, the band turns about and carries on.
 fn Walk.stride(edit self, stage: Stage, is_backward: Bool) {
+  claim pose(@end, @facing)
+    == after_block(pose(old @end, old @facing), if is_backward { -1 } else { 1 })
+
   travel = if is_backward { @facing.opposite() } else { @facing }
   is_blocked = @end.ahead(travel, 1) is none
   to = @end.ahead(if is_blocked { travel.opposite() } else { travel }, 1)
@@ -91,12 +95,15 @@ fn Walk.stride(edit self, stage: Stage, is_backward: Bool) {
 // Faces `heading` and walks every one of the blocks. A negative number is walked backward.
 pub fn Walk.go(edit self, stage: Stage, heading: Heading, blocks: Int) {
   claim @start == old @start and @strides.size == (old @strides.size) + blocks.abs()
+  claim pose(@end, @facing) == after_blocks(pose(old @end, heading), blocks)
   claim if blocks >= 0 and (old @end).ahead(heading, blocks) is some(goal) {
     @end == goal and @facing == heading
   }
 
   @facing = heading
   for done in 0..blocks.abs() {
+    invariant pose(@end, @facing)
+      == after_blocks(pose(old @end, heading), if blocks < 0 { -done } else { done })
     invariant if blocks >= 0 and (old @end).ahead(heading, blocks) is not none {
       (old @end).ahead(heading, done) == @end and @facing == heading
     }
