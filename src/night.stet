@@ -2,6 +2,7 @@
 import ./directions { Directions, Landmark, amend_all, undo_all }
 import ./neighbors { Neighbor }
 import ./procession { Member, Procession }
+import ./rules
 import ./streets { Corner, Stride, Walk }
 import ./town { Alley, Town }
 
@@ -58,9 +59,15 @@ pub type Night {
   pub readonly visits: List<Visit> = [],
 }
 
+// Whether the night so far is one unbroken walk, with every turn of it accounted for.
+pub spec fn Night.keeps_the_rules(self, town: Town) -> Bool {
+  rules.is_night(town, @opening, @visits, @corner, @clock)
+}
+
 // All that's left on the napkin is the avenue, and the leader always takes it from the top.
 fn Night.new(town: Town) -> Night {
   claim result.clock <= town_span * slowest_block and result.crowd.helpers.is_empty()
+  claim result.keeps_the_rules(town)
 
   cantina = town.site_of(:cantina)
   var night = Night { corner: cantina }
@@ -87,7 +94,8 @@ fn Night.spend(edit self, town: Town, minutes: Int) {
 }
 
 fn Night.squeeze_through(edit self, town: Town, alley: Alley) -> Jam? {
-  claim old @clock <= @clock <= (old @clock) + jam_minutes and @crowd.helpers == old @crowd.helpers
+  claim @clock == (old @clock) + if result is none { 0 } else { jam_minutes }
+  claim @crowd.helpers == old @crowd.helpers
   claim @crowd.members.starts_with(old @crowd.members)
 
   heads = @crowd.heads()
@@ -111,9 +119,14 @@ fn Night.march(edit self, town: Town, walk: Walk) -> List<Step> {
   claim @corner == walk.end and @crowd.helpers == old @crowd.helpers
   claim old @clock <= @clock <= (old @clock) + slowest_block * walk.strides.size
   claim @crowd.members.starts_with(old @crowd.members)
+  claim result.size == walk.strides.size
+  claim rules.is_walk(result, old @corner, old @clock, @corner, @clock)
 
   var steps = List<Step>()
-  for stride in walk.strides {
+  for i, stride in walk.strides {
+    invariant @corner == if i == 0 { walk.start } else { walk.strides[i - 1].to }
+    invariant steps.size == i and rules.is_walk(steps, old @corner, old @clock, @corner, @clock)
+
     var jam: Jam? = none
     if town.alley_between(stride.from, stride.to) is some(alley) {
       jam = @squeeze_through(town, alley)
@@ -143,6 +156,7 @@ type Bassist = keeps_quiet | speaks_up
 // Serenades the wrong balcony that the band is under, and follows the directions that it yields.
 fn Night.after_visit(self, town: Town, bassist: Bassist) -> Night {
   claim result.clock > @clock
+  claim if @keeps_the_rules(town) { result.keeps_the_rules(town) }
   claim result.crowd.members.starts_with(@crowd.members)  // Nobody is lost along the way.
 
   // Whoever the helpers are, the guitarrón player gets the band there, by a short way.
@@ -210,6 +224,7 @@ fn Night.after_visit(self, town: Town, bassist: Bassist) -> Night {
 // time to recover. Then the guitarrón player speaks up.
 pub fn play(town: Town) -> Night {
   claim result.corner == town.address and result.clock + last_song_minutes <= dawn
+  claim result.keeps_the_rules(town)
   claim terminates
 
   var night = Night(town)
@@ -217,6 +232,7 @@ pub fn play(town: Town) -> Night {
   loop {
     // There's always an ending in hand that gets there in time.
     invariant rescued.corner == town.address and rescued.clock <= last_call
+    invariant night.keeps_the_rules(town) and rescued.keeps_the_rules(town)
     decreases last_call - night.clock
 
     night = night.after_visit(town, :keeps_quiet)

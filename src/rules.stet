@@ -1,7 +1,9 @@
 // The rules as the chronicle explains them to its reader, for the simulation's claims to cite.
 // They use none of the simulation's code, so that one slip can't change both.
-import ./directions { Directions, Habit }
+import ./directions { Directions, Habit, Landmark }
+import ./night { Step, Visit }
 import ./streets { Corner, Heading }
+import ./town { Town }
 
 // Counts quarter turns clockwise from north.
 pub spec fn bearing(heading: Heading) -> Int {
@@ -87,4 +89,55 @@ pub spec fn leads_to(way: Directions, start: Corner, end: Corner) -> Bool {
   at_turn = after_blocks(pose(start, way.heading), way.first)
   last = after_blocks(turned(at_turn, if way.turn is :right { 1 } else { 3 }), way.second)
   last.column == end.column and last.row == end.row
+}
+
+// Whether the steps lead a block at a time from one corner and minute to another. A block takes two
+// minutes, and a jam seven more.
+pub spec fn is_walk(steps: [Step], from: Corner, departed: Int, to: Corner, arrived: Int) -> Bool {
+  last = steps.last() else return to == from and arrived == departed
+  start = last.stride.from
+  began = arrived - if last.jam is none { 2 } else { 9 }
+  last.stride.to == to
+    and last.minute == arrived
+    and distance(start, to) == 1
+    and is_walk(steps[..steps.size - 1], from, departed, start, began)
+}
+
+spec fn distance(one: Corner, other: Corner) -> Int {
+  (one.column - other.column).abs() + (one.row - other.row).abs()
+}
+
+spec fn site(town: Town, landmark: Landmark) -> Corner? { town.landmarks.get(Int(landmark)) }
+
+// Whether this is all that has happened, by the time that the band is at `corner` at `clock`. Each
+// walk begins where the last one ended, and the first goes from the cantina to the top of the
+// avenue.
+pub spec fn is_night(
+  town: Town,
+  opening: [Step],
+  visits: [Visit],
+  corner: Corner,
+  clock: Int,
+) -> Bool {
+  last = visits.last() else {
+    cantina = site(town, :cantina) else return false
+    return corner.column == town.address.column
+      and corner.row == 0
+      and is_walk(opening, cantina, 0, corner, clock)
+  }
+
+  earlier = visits[..visits.size - 1]
+  is_night(town, opening, earlier, last.corner, last.arrived)
+    and is_departure(town, last, corner, clock)
+}
+
+// Whether the band left this balcony after the song and two minutes for each helper, and walked to
+// the landmark and then as it was told, with not a block more or less.
+pub spec fn is_departure(town: Town, visit: Visit, end: Corner, clock: Int) -> Bool {
+  way = visit.followed
+  start = site(town, way.from) else return false
+  visit.departed == visit.arrived + 22 + 2 * visit.amendments.size
+    and is_walk(visit.steps, visit.corner, visit.departed, end, clock)
+    and visit.steps.size == distance(visit.corner, start) + way.first.abs() + way.second.abs()
+    and leads_to(way, start, end)
 }
