@@ -62,6 +62,7 @@ pub type Night {
 // Whether the night so far is one unbroken walk, with every turn of it accounted for.
 pub spec fn Night.keeps_the_rules(self, town: Town) -> Bool {
   rules.is_night(town, @opening, @visits, @corner, @clock)
+    and @crowd.helpers == rules.serenaded(@visits)
 }
 
 // All that's left on the napkin is the avenue, and the leader always takes it from the top.
@@ -143,11 +144,37 @@ fn Night.march(edit self, town: Town, walk: Walk) -> List<Step> {
 // Everyone knows the right way. They think of it from the landmark nearest their home, or from the
 // old bakery if that's their habit, and they try the other way round the block if asked again.
 fn right_directions(town: Town, home: Corner, times_asked: Int) -> Directions {
+  claim every end: Corner {
+    rules.leads_to(result, town.site_of(result.from), end) == (end == town.address)
+  }
+
+  claim result.first.abs() + result.second.abs() <= town_span
+
   nearest = Landmark.all.min_by(landmark => home.blocks_to(town.site_of(landmark)))
     else panic("there are landmarks")
   from: Landmark = if town.neighbor_at(home).habit is :old_bakery { :dentist } else { nearest }
   is_across_first = (home.column + home.row + times_asked) % 2 == 0
   directions.between(from, town.site_of(from), town.address, is_across_first)
+}
+
+// What each helper in the line makes of the directions, when their turn comes.
+fn pass_down(line: [Neighbor], heard: Directions) -> List<Amendment> {
+  claim result.map(each => each.helper) == line
+  claim if amend_all(line.map(helper => helper.habit), heard) returns followed {
+    rules.is_passed_down(heard, result, followed)
+  }
+
+  var amendments = List<Amendment>(), way = heard
+  for i, helper in line {
+    invariant amendments.map(each => each.helper) == line[..i]
+    invariant rules.is_passed_down(heard, amendments, way)
+    invariant way == amend_all(line.map(each => each.habit)[..i], heard)
+
+    way = helper.habit.amend(way)
+    amendments.push(Amendment { helper, result: way })
+  }
+
+  amendments
 }
 
 // Whether the guitarrón player lets the directions stand.
@@ -156,6 +183,8 @@ type Bassist = keeps_quiet | speaks_up
 // Serenades the wrong balcony that the band is under, and follows the directions that it yields.
 fn Night.after_visit(self, town: Town, bassist: Bassist) -> Night {
   claim result.clock > @clock
+  claim result.visits.size == @visits.size + 1 and result.visits.starts_with(@visits)
+  claim (result.visits[@visits.size].planted is none) == (bassist is :keeps_quiet)
   claim if @keeps_the_rules(town) { result.keeps_the_rules(town) }
   claim result.crowd.members.starts_with(@crowd.members)  // Nobody is lost along the way.
 
@@ -189,15 +218,17 @@ fn Night.after_visit(self, town: Town, bassist: Bassist) -> Night {
   said = neighbor.habit.amend(meant)
   planted: Directions? = match bassist {
     :keeps_quiet => none
-    :speaks_up => undo_all(habits, neighbor.habit.undo(said))
+    :speaks_up => {
+      truth = neighbor.habit.undo(said)
+      prove truth == meant by { directions.habits_can_be_seen_through(neighbor.habit, meant) }
+      undo_all(habits, truth)
+    }
   }
 
   heard = planted else said
   followed = amend_all(habits, heard)
-  amendments = List.filled_by(line.size, i => Amendment {
-    helper: line[i],
-    result: amend_all(habits[..i + 1], heard),
-  })
+  amendments = pass_down(line, heard)
+  prove if bassist is :speaks_up { followed == meant }
 
   departed = night.clock
   heads = night.crowd.heads()
@@ -225,6 +256,9 @@ fn Night.after_visit(self, town: Town, bassist: Bassist) -> Night {
 pub fn play(town: Town) -> Night {
   claim result.corner == town.address and result.clock + last_song_minutes <= dawn
   claim result.keeps_the_rules(town)
+
+  // The guitarrón player only ever speaks up at the last wrong balcony.
+  claim every i in 0..result.visits.size - 1 { result.visits[i].planted is none }
   claim terminates
 
   var night = Night(town)
@@ -233,6 +267,8 @@ pub fn play(town: Town) -> Night {
     // There's always an ending in hand that gets there in time.
     invariant rescued.corner == town.address and rescued.clock <= last_call
     invariant night.keeps_the_rules(town) and rescued.keeps_the_rules(town)
+    invariant every visit in night.visits { visit.planted is none }
+    invariant every i in 0..rescued.visits.size - 1 { rescued.visits[i].planted is none }
     decreases last_call - night.clock
 
     night = night.after_visit(town, :keeps_quiet)

@@ -1,7 +1,8 @@
 // The rules as the chronicle explains them to its reader, for the simulation's claims to cite.
 // They use none of the simulation's code, so that one slip can't change both.
 import ./directions { Directions, Habit, Landmark }
-import ./night { Step, Visit }
+import ./neighbors { Neighbor }
+import ./night { Amendment, Step, Visit }
 import ./streets { Corner, Heading }
 import ./town { Town }
 
@@ -128,7 +129,43 @@ pub spec fn is_night(
 
   earlier = visits[..visits.size - 1]
   is_night(town, opening, earlier, last.corner, last.arrived)
+    and is_conference(town, serenaded(earlier), last)
     and is_departure(town, last, corner, clock)
+}
+
+// Everyone who was sung to on these visits, once each, in order.
+pub spec fn serenaded(visits: [Visit]) -> [Neighbor] {
+  last = visits.last() else return []
+  earlier = serenaded(visits[..visits.size - 1])
+  if earlier.has(last.neighbor) { earlier } else { earlier + [last.neighbor] }
+}
+
+// Whether the person who lives at this wrong corner meant the right way and spoiled it by habit,
+// and then every other one of the `helpers` amended it in order, each by their own habit. If the
+// guitarrón player planted a set for them to amend instead, it came out as what was meant.
+pub spec fn is_conference(town: Town, helpers: [Neighbor], visit: Visit) -> Bool {
+  start = site(town, visit.meant.from) else return false
+  visit.corner != town.address
+    and town.neighbors.get(visit.corner.row * 6 + visit.corner.column) == visit.neighbor
+    and leads_to(visit.meant, start, town.address)
+    and is_true_to_habit(visit.neighbor.habit, visit.meant, visit.said)
+    and visit.amendments.map(each => each.helper) == helpers.filter(each => each != visit.neighbor)
+    and is_passed_down(visit.planted else visit.said, visit.amendments, visit.followed)
+    and (visit.planted is none or visit.followed == visit.meant)
+}
+
+// Whether each helper amended what the one before said, from `heard` through to `followed`.
+pub spec fn is_passed_down(
+  heard: Directions,
+  amendments: [Amendment],
+  followed: Directions,
+) -> Bool {
+  last = amendments.last() else return followed == heard
+  earlier = amendments[..amendments.size - 1]
+  before = earlier.last()?.result else heard
+  last.result == followed
+    and is_true_to_habit(last.helper.habit, before, followed)
+    and is_passed_down(heard, earlier, before)
 }
 
 // Whether the band left this balcony after the song and two minutes for each helper, and walked to
