@@ -65,10 +65,30 @@ pub spec fn Night.keeps_the_rules(self, town: Town) -> Bool {
     and @crowd.helpers == rules.serenaded(@visits)
 }
 
+// Whether everyone who was woken by a jam on these steps is in the procession.
+spec fn has_all_woken(members: [Member], steps: [Step]) -> Bool {
+  every step in steps {
+    if step.jam is some(jam) {
+      every neighbor in jam.woken { is_listed(members, neighbor) }
+    }
+  }
+}
+
+spec fn is_listed(members: [Member], neighbor: Neighbor) -> Bool {
+  any member in members { member.person == :neighbor(neighbor) }
+}
+
+// Whether everyone who has been sung to or woken by a jam is still in the procession.
+pub spec fn Night.has_everyone(self) -> Bool {
+  has_all_woken(@crowd.members, @opening) and every visit in @visits {
+    is_listed(@crowd.members, visit.neighbor) and has_all_woken(@crowd.members, visit.steps)
+  }
+}
+
 // All that's left on the napkin is the avenue, and the leader always takes it from the top.
 fn Night.new(town: Town) -> Night {
   claim result.clock <= town_span * slowest_block and result.crowd.helpers.is_empty()
-  claim result.keeps_the_rules(town)
+  claim result.keeps_the_rules(town) and result.has_everyone()
 
   cantina = town.site_of(:cantina)
   var night = Night { corner: cantina }
@@ -98,6 +118,9 @@ fn Night.squeeze_through(edit self, town: Town, alley: Alley) -> Jam? {
   claim @clock == (old @clock) + if result is none { 0 } else { jam_minutes }
   claim @crowd.helpers == old @crowd.helpers
   claim @crowd.members.starts_with(old @crowd.members)
+  claim if result is some(jam) {
+    every neighbor in jam.woken { is_listed(@crowd.members, neighbor) }
+  }
 
   heads = @crowd.heads()
   if heads <= alley_capacity { return none }
@@ -122,10 +145,12 @@ fn Night.march(edit self, town: Town, walk: Walk) -> List<Step> {
   claim @crowd.members.starts_with(old @crowd.members)
   claim result.size == walk.strides.size
   claim rules.is_walk(result, old @corner, old @clock, @corner, @clock)
+  claim has_all_woken(@crowd.members, result)
 
   var steps = List<Step>()
   for i, stride in walk.strides {
     invariant @corner == if i == 0 { walk.start } else { walk.strides[i - 1].to }
+    invariant has_all_woken(@crowd.members, steps)
     invariant steps.size == i and rules.is_walk(steps, old @corner, old @clock, @corner, @clock)
 
     var jam: Jam? = none
@@ -186,6 +211,7 @@ fn Night.after_visit(self, town: Town, bassist: Bassist) -> Night {
   claim result.visits.size == @visits.size + 1 and result.visits.starts_with(@visits)
   claim (result.visits[@visits.size].planted is none) == (bassist is :keeps_quiet)
   claim if @keeps_the_rules(town) { result.keeps_the_rules(town) }
+  claim if @has_everyone() { result.has_everyone() }
   claim result.crowd.members.starts_with(@crowd.members)  // Nobody is lost along the way.
 
   // Whoever the helpers are, the guitarrón player gets the band there, by a short way.
@@ -255,7 +281,7 @@ fn Night.after_visit(self, town: Town, bassist: Bassist) -> Night {
 // time to recover. Then the guitarrón player speaks up.
 pub fn play(town: Town) -> Night {
   claim result.corner == town.address and result.clock + last_song_minutes <= dawn
-  claim result.keeps_the_rules(town)
+  claim result.keeps_the_rules(town) and result.has_everyone()
 
   // The guitarrón player only ever speaks up at the last wrong balcony.
   claim every i in 0..result.visits.size - 1 { result.visits[i].planted is none }
@@ -267,6 +293,7 @@ pub fn play(town: Town) -> Night {
     // There's always an ending in hand that gets there in time.
     invariant rescued.corner == town.address and rescued.clock <= last_call
     invariant night.keeps_the_rules(town) and rescued.keeps_the_rules(town)
+    invariant night.has_everyone() and rescued.has_everyone()
     invariant every visit in night.visits { visit.planted is none }
     invariant every i in 0..rescued.visits.size - 1 { rescued.visits[i].planted is none }
     decreases last_call - night.clock

@@ -15,7 +15,7 @@ pub type Story {
   pub readonly commission: Commission,
 }
   claim @night.corner == @town.address and @night.clock + last_song_minutes <= dawn
-  claim @night.keeps_the_rules(@town)
+  claim @night.keeps_the_rules(@town) and @night.has_everyone()
 
 // Luck is rare this late in a night, so the seed chooses an ending to look for.
 const endings: List<Ending> = [:canceled, :stumbled, :steered, :steered]
