@@ -135,6 +135,8 @@ pub spec fn is_night(
 
 // Everyone who was sung to on these visits, once each, in order.
 pub spec fn serenaded(visits: [Visit]) -> [Neighbor] {
+  claim every visit in visits { result.has(visit.neighbor) }
+
   last = visits.last() else return []
   earlier = serenaded(visits[..visits.size - 1])
   if earlier.has(last.neighbor) { earlier } else { earlier + [last.neighbor] }
@@ -177,4 +179,49 @@ pub spec fn is_departure(town: Town, visit: Visit, end: Corner, clock: Int) -> B
     and is_walk(visit.steps, visit.corner, visit.departed, end, clock)
     and visit.steps.size == distance(visit.corner, start) + way.first.abs() + way.second.abs()
     and leads_to(way, start, end)
+}
+
+// The band never leaps: laid end to end, the night's steps go from the cantina to where it stands.
+pub proof fn is_unbroken(town: Town, opening: [Step], visits: [Visit], corner: Corner, clock: Int) {
+  require is_night(town, opening, visits, corner, clock)
+  claim site(town, :cantina) is some(cantina)
+    and joins_up(opening + visits.flat_map(visit => visit.steps), cantina, corner)
+
+  if visits.last() is some(last) {
+    is_unbroken(town, opening, visits[..visits.size - 1], last.corner, last.arrived)
+  }
+}
+
+spec fn joins_up(steps: [Step], from: Corner, to: Corner) -> Bool {
+  to == (if steps.is_empty() { from } else { steps[steps.size - 1].stride.to })
+    and every i, step in steps {
+      step.stride.from == (if i == 0 { from } else { steps[i - 1].stride.to })
+        and distance(step.stride.from, step.stride.to) == 1
+    }
+}
+
+proof fn walk_joins_up(steps: [Step], from: Corner, departed: Int, to: Corner, arrived: Int) {
+  about is_walk
+  claim if is_walk(steps, from, departed, to, arrived) { joins_up(steps, from, to) }
+}
+
+// No helper is ever passed over: whoever has been sung to amends everyone else's later directions.
+pub proof fn nobody_is_skipped(
+  town: Town,
+  opening: [Step],
+  visits: [Visit],
+  corner: Corner,
+  clock: Int,
+) {
+  require is_night(town, opening, visits, corner, clock)
+  claim every j, visit in visits {
+    every earlier in visits[..j] {
+      earlier.neighbor == visit.neighbor
+        or visit.amendments.map(each => each.helper).has(earlier.neighbor)
+    }
+  }
+
+  if visits.last() is some(last) {
+    nobody_is_skipped(town, opening, visits[..visits.size - 1], last.corner, last.arrived)
+  }
 }
