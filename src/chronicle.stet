@@ -7,7 +7,7 @@ import ./prose { Pen, number, time }
 import ./serenade
 import ./story { Story }
 
-pub fn write(tale: Story) -> Text {
+pub fn write(tale: Story) -> Text uses nothing {
   var pen = Pen(tale.seed), gossip = Gossip {}
   prologue.write(edit pen, tale)
   for index, visit in tale.night.visits {

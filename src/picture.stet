@@ -216,7 +216,7 @@ fn entry(edit parts: List<Html>, y: Int, title: Str, note: Str) {
   parts.push(label(legend_left + 32, y + 17, 14, faint, note, "start"))
 }
 
-pub fn draw(tale: Story) -> Text {
+pub fn draw(tale: Story) -> Text uses nothing {
   walks = [copy tale.night.opening].list() + tale.night.visits.map(visit => visit.steps)
   var parts = outskirts() + streets_and_roofs(tale.town)
   for i, steps in walks { parts.push(walk_line(tale.town, steps, i, walks.size)) }

@@ -26,7 +26,8 @@ fn is_worth_telling(played: Night) -> Bool {
     and played.visits.count(visit => visit.found is :already_serenaded) <= most_encores
 }
 
-pub fn Story.new(seed: Int) -> Story {
+// It can reach no clock and no chance but the seed, so the same seed finds the same night.
+pub fn Story.new(seed: Int) -> Story uses nothing {
   var rng = random.new(seed)
   wanted = endings[rng.below(endings.size)]
   loop {
