@@ -1,13 +1,13 @@
 // An attentive reader, who has nothing but the printed chronicle. It reads the map, learns each
 // habit from the prose, listens to the directions, and says where the band will end up. It skips
-// the ledgers and the walks, and shares no code with the simulation.
+// the ledgers and the walks, which audit.tests checks, and shares no code with the simulation.
 import ./chronicle
 import ./story { Story }
 
-data Spot { x: Int, y: Int }
-data Atlas { avenues: List<Text>, calles: List<Text>, marks: Map<Text, Spot> }
+pub data Spot { x: Int, y: Int }
+pub data Atlas { avenues: List<Text>, calles: List<Text>, marks: Map<Text, Spot> }
 
-fn read_map(chapter: Str) -> Atlas {
+pub fn read_map(chapter: Str) -> Atlas {
   lines = chapter.lines()
   top = lines.find_where(line => line.contains("-----o") or line.contains(".....o"))
     else panic("no map")
@@ -29,10 +29,14 @@ fn read_map(chapter: Str) -> Atlas {
   atlas
 }
 
-fn Atlas.name(self, spot: Spot) -> Text { "{@avenues[spot.x]} and {@calles[spot.y]}" }
+pub fn Spot.blocks_to(self, other: Spot) -> Int { (@x - other.x).abs() + (@y - other.y).abs() }
+
+pub fn Atlas.mark(self, sign: Str) -> Spot { @marks.get(sign) else panic("not on the map") }
+
+pub fn Atlas.name(self, spot: Spot) -> Text { "{@avenues[spot.x]} and {@calles[spot.y]}" }
 
 // `way` counts quarter turns clockwise from north, and `turn` is 1 for right and 3 for left.
-data Heard { sign: Text, first: Int, way: Int, turn: Int, second: Int }
+pub data Heard { sign: Text, first: Int, way: Int, turn: Int, second: Int }
 
 const numbers: List<Text> = [
   "no", "one", "two", "three", "four", "five", "six", "seven", "eight", "nine", "ten", "eleven",
@@ -43,32 +47,38 @@ fn read_count(text: Str) -> Int {
   numbers.find_where(word => text.starts_with("{word} block")) else panic("not a count")
 }
 
-fn after(text: Str, cue: Str) -> Str { text.cut_text(cue).1 else panic("a cue is missing") }
+pub fn after(text: Str, cue: Str) -> Str { text.cut_text(cue).1 else panic("a cue is missing") }
+
+pub const ways: List<Text> = ["north", "east", "south", "west"]
+
+// How the map marks the landmark with this name.
+pub fn sign_of(place: Str) -> Text {
+  if place == "church" { "+" } else { place.first_bytes(1).upper_ascii() }
+}
 
 // Reads "church, two blocks north, turn left, and one block".
-fn read_directions(text: Str) -> Heard {
+pub fn read_directions(text: Str) -> Heard {
   [place, first, turn, second, ..] = text.split_text(", ") else panic("too short")
   Heard {
-    sign: if place == "church" { "+" } else { place.first_bytes(1).upper_ascii() },
+    sign: sign_of(place),
     first: read_count(first),
-    way: ["north", "east", "south", "west"].find_where(word => first.ends_with(word))
-      else panic("no heading"),
+    way: ways.find_where(word => first.ends_with(word)) else panic("no heading"),
     turn: if turn == "turn right" { 1 } else { 3 },
     second: read_count(after(second, "and ")),
   }
 }
 
-table Quirk | cue: Str {
-  sides     | "says left for right"
-  bakery    | "calls the dentist's the bakery"
-  opposite  | "in exactly the opposite direction"
-  quarter   | "east for north, south for east"
-  numbers   | "each in the other's place"
-  more      | "adds one block after the turn"
-  less      | "takes off one block before the turn"
+pub table Quirk | cue: Str {
+  sides         | "says left for right"
+  bakery        | "calls the dentist's the bakery"
+  opposite      | "in exactly the opposite direction"
+  quarter       | "east for north, south for east"
+  numbers       | "each in the other's place"
+  more          | "adds one block after the turn"
+  less          | "takes off one block before the turn"
 }
 
-fn Heard.suffer(edit self, quirk: Quirk) {
+pub fn Heard.suffer(edit self, quirk: Quirk) {
   match quirk {
     :sides => @turn = 4 - @turn
     :bakery => @sign = if @sign == "B" { "D" } else if @sign == "D" { "B" } else { @sign }
@@ -93,8 +103,8 @@ fn pace(edit spot: Spot, edit way: Int, blocks: Int) {
   }
 }
 
-fn Atlas.destination(self, heard: Heard) -> Spot {
-  var spot = @marks.get(heard.sign) else panic("not on the map"), way = heard.way
+pub fn Atlas.destination(self, heard: Heard) -> Spot {
+  var spot = @mark(heard.sign), way = heard.way
   pace(edit spot, edit way, heard.first)
   way = (way + heard.turn) % 4
   pace(edit spot, edit way, heard.second)
