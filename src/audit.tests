@@ -1,6 +1,7 @@
 // Checks the figures that a chronicle prints against a replay of its night.
+import ./prose { counted, number, time }
 import ./reader { Heard, Quirk, sign_of, ways }
-import ./replay { Replay, Stop }
+import ./replay { Replay, Stop, on_one_line }
 
 table margin_note(quirk: Quirk) -> Str {
   :sides    => "swaps left and right"
@@ -39,7 +40,7 @@ fn changed_row(who: Str, quirk: Quirk, before: Heard, after: Heard) -> Text {
 fn Stop.ledger(self) -> List<Text> {
   table = @chapter.split_text("\n\n").first_where(block => block.contains("  What was meant"))
     else panic("no ledger")
-  table.lines()[1..].map(replay.on_one_line)
+  table.lines()[1..].map(on_one_line)
 }
 
 // Only the ledger says what was meant.
@@ -91,4 +92,45 @@ test "each ledger shows who changed what, in order, and nothing else" (seed: Int
     rows.push(whole_row("What we did", stop.followed))
     expect stop.ledger() == rows
   }
+}
+
+test "each heading gives the time and the corner that the walking leads to" (seed: Int) {
+  night = Replay(seed)
+  for i, stop in night.stops {
+    expect stop.chapter.lines()[0] == "WRONG BALCONY NUMBER {number(i + 1).upper_ascii()}"
+    expect stop.chapter.lines()[1] == "{time(stop.arrived)}, at {night.atlas.name(stop.home)}"
+    expect stop.chapter.split_text("\n\n")
+      .map(on_one_line)
+      .any(
+        paragraph => paragraph.contains("{stop.resident.title}, {stop.resident.trade}")
+          or paragraph.contains("{stop.resident.title} wept again")
+      )
+  }
+
+  expect night.here == night.atlas.mark("*") and night.clock + 5 <= 8 * 60
+  expect night.chapters[night.chapters.size - 2].lines()[1]
+    == "{time(night.clock)}, at {night.atlas.name(night.here)}"
+}
+
+test "the roll says when and why everyone came down, and how many they were" (seed: Int) {
+  night = Replay(seed)
+  rows = night.chapters[night.chapters.size - 1].lines()
+    .filter(line => line.starts_with("  "))
+    .map(on_one_line)
+  expect rows.size == night.roll.size + 2 and rows.last() == "All present {night.heads()}"
+  for i, joiner in night.roll {
+    expect rows[i + 1].starts_with("{time(joiner.minute)} {joiner.who} {joiner.why} ")
+    expect rows[i + 1].ends_with(" {joiner.heads}")
+  }
+}
+
+test "the opening and the farewell count the blocks that were walked" (seed: Int) {
+  night = Replay(seed)
+  walked = night.opening.size + night.stops.sum(stop => stop.paces().size)
+  direct = night.atlas.mark("C").blocks_to(night.atlas.mark("*"))
+  expect on_one_line(night.chapters[1])
+    .contains("We took {counted(night.opening.size, "block")} to")
+  expect on_one_line(night.chapters[night.chapters.size - 1]).contains(
+    "walked {counted(walked, "block")} to reach the house, which is {number(direct)} from"
+  )
 }

@@ -5,7 +5,13 @@ import ./chronicle
 import ./story { Story }
 
 pub data Spot { x: Int, y: Int }
-pub data Atlas { avenues: List<Text>, calles: List<Text>, marks: Map<Text, Spot> }
+
+pub data Atlas {
+  avenues: List<Text>,
+  calles: List<Text>,
+  marks: Map<Text, Spot>,
+  alleys: List<(Spot, Spot)> = [],  // The northern or western end comes first.
+}
 
 pub fn read_map(chapter: Str) -> Atlas {
   lines = chapter.lines()
@@ -21,8 +27,12 @@ pub fn read_map(chapter: Str) -> Atlas {
     line = lines[top + 3 * y]
     atlas.calles.push(line.words().first() else panic("no name"))
     for x in 0..6 {
-      sign = line.char_list()[12 + 11 * x]
-      if sign != 'o' { atlas.marks["{sign}"] = Spot { x, y } }
+      spot = Spot { x, y }
+      at = 12 + 11 * x
+      sign = line.char_list()[at]
+      if sign != 'o' { atlas.marks["{sign}"] = spot }
+      if line.char_list().get(at + 5) == '.' { atlas.alleys.push((spot, Spot { x: x + 1, y })) }
+      if lines[top + 3 * y + 1].get(at) == ':' { atlas.alleys.push((spot, Spot { x, y: y + 1 })) }
     }
   }
 
@@ -90,7 +100,7 @@ pub fn Heard.suffer(edit self, quirk: Quirk) {
   }
 }
 
-fn pace(edit spot: Spot, edit way: Int, blocks: Int) {
+pub fn pace(edit spot: Spot, edit way: Int, blocks: Int) {
   for _ in 0..blocks.abs() {
     var dx = [0, 1, 0, -1][way] * blocks.sign(), dy = [-1, 0, 1, 0][way] * blocks.sign()
     if not (0 <= spot.x + dx < 6 and 0 <= spot.y + dy < 5) {
