@@ -1,6 +1,6 @@
 // Checks the figures that a chronicle prints against a replay of its night.
 import ./prose { counted, number, time }
-import ./reader { Heard, Quirk, sign_of, ways }
+import ./reader { Heard, Quirk, place_of, sign_of, ways }
 import ./replay { Replay, Stop, on_one_line }
 
 table margin_note(quirk: Quirk) -> Str {
@@ -13,19 +13,12 @@ table margin_note(quirk: Quirk) -> Str {
   :less     => "takes one off first"
 }
 
-table place(sign: Str) -> Str {
-  "C"  => "cantina"
-  "+"  => "church"
-  "B"  => "bakery"
-  else => "dentist's"
-}
-
 fn side(way: Heard) -> Str {
   if way.turn == 1 { "right" } else { "left" }
 }
 
 fn cells(way: Heard) -> List<Text> {
-  [place(way.sign), "{way.first}", ways[way.way], side(way), "{way.second}"]
+  [place_of(way.sign), "{way.first}", ways[way.way], side(way), "{way.second}"]
 }
 
 fn whole_row(name: Str, way: Heard) -> Text { "{name} {cells(way).join(" ")}" }

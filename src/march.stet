@@ -15,12 +15,12 @@ pub fn write(edit pen: Pen, tale: Story, index: Int) {
   var asides = List<Text>(), minute = visit.departed
   for i, step in visit.steps {
     if step.jam is some(jam) { asides.push(jammed(edit pen, jam, visit.steps[..i])) }
-    if is_near_miss(tale, visit, i) { asides.push(near_miss(edit pen, tale, step)) }
     if minute < midnight <= step.minute {
       pen.paragraph(asides.take().join(" "))
       write_midnight(edit pen, tale)
     }
 
+    if is_near_miss(tale, visit, i) { asides.push(near_miss(edit pen, tale, step)) }
     minute = step.minute
   }
 

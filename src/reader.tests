@@ -66,6 +66,13 @@ pub fn sign_of(place: Str) -> Text {
   if place == "church" { "+" } else { place.first_bytes(1).upper_ascii() }
 }
 
+pub table place_of(sign: Str) -> Str {
+  "C"  => "cantina"
+  "+"  => "church"
+  "B"  => "bakery"
+  else => "dentist's"
+}
+
 // Reads "church, two blocks north, turn left, and one block".
 pub fn read_directions(text: Str) -> Heard {
   [place, first, turn, second, ..] = text.split_text(", ") else panic("too short")
