@@ -30,15 +30,15 @@ pub fn write(edit pen: Pen, edit gossip: Gossip, visit: Visit) {
   pen.paragraph("{offer(edit pen, visit)} {descent(edit pen, visit)}")
   if visit.planted is some(planted) {
     write_rescue(edit pen, visit, planted)
-  } else if visit.amendments.is_empty() {
+  } else if not visit.amendments.is_empty() {
+    debuts = debuts(edit pen, edit gossip, visit)
+    pen.paragraph("{convening(edit pen, visit)} {debuts}")
+    pen.paragraph(quarrel(edit pen, edit gossip, visit))
+  } else if visit.found is not :already_serenaded {
     pen.paragraph("""
       I have since paced out what was meant, and I give the accounts as I kept them all night, in
       pencil, on the back of the guitarrón. A dot means that nothing was touched.
       """)
-  } else {
-    debuts = debuts(edit pen, edit gossip, visit)
-    pen.paragraph("{convening(edit pen, visit)} {debuts}")
-    pen.paragraph(quarrel(edit pen, edit gossip, visit))
   }
 
   pen.verbatim(ledger.draw(visit))
@@ -104,6 +104,10 @@ fn descent(edit pen: Pen, visit: Visit) -> Text {
   ])
 }
 
+fn everyone_objects(visit: Visit) -> Bool {
+  ledger.amendments(visit).all(change => change.before != change.after)
+}
+
 fn convening(edit pen: Pen, visit: Visit) -> Text {
   if visit.amendments.size == 1 {
     return "We had picked up our feet to go when a throat was cleared."
@@ -112,12 +116,20 @@ fn convening(edit pen: Pen, visit: Visit) -> Text {
   helpers = counted(visit.amendments.size, "helper")
   pen.pick("convening", [
     "The directions then went to committee.",
-    "They were not bad directions, as they stood, but they were not left standing.",
+    if visit.followed == visit.said {
+      "They were not bad directions, as they stood, and after due process they still stood."
+    } else {
+      "They were not bad directions, as they stood, but they were not left standing."
+    },
     "Our {helpers} had been listening with their heads on one side.",
     "There was a short silence, of the kind that comes before help.",
     "This was now put before our {helpers}, in order of seniority.",
     "I put down the guitarrón. I had learned to, at this stage.",
-    "Everyone agreed with this entirely, apart from one small point each.",
+    if everyone_objects(visit) {
+      "Everyone agreed with this entirely, apart from one small point each."
+    } else {
+      "Everyone agreed with this entirely, and would only like to go over it."
+    },
     "The floor was thrown open, though nobody had asked for it to be.",
     "Under the streetlamp, {helpers} drew breath.",
   ])
@@ -191,7 +203,7 @@ fn quarrel(edit pen: Pen, edit gossip: Gossip, visit: Visit) -> Text {
         """,
       """
         Between {holder} and {culprit} lies the question of {cause}. Whatever one says, the other
-        unsays, and for once this left something correct.
+        unsays, and this time it left something correct.
         """,
       """
         {holder}, who has never forgiven {culprit} in the matter of {cause},
@@ -234,12 +246,12 @@ fn quarrel(edit pen: Pen, edit gossip: Gossip, visit: Visit) -> Text {
 fn write_rescue(edit pen: Pen, visit: Visit, planted: Directions) {
   pen.paragraph("""
     Now, a bass player listens. It is most of the job. I had every one of these people written on
-    the back of my instrument, I could see just where they were about to send us, and I could see
-    that there was not enough night left to come back from it.
+    the back of my instrument, I could see just which way they were about to send us, and I could
+    see that there was not enough night left for it.
     """)
 
   pen.paragraph("""
-    It would have been useless to announce the right directions, since they would only have been
+    It seemed useless to announce the right directions, since they would only be
     corrected. So I took what {visit.neighbor.title} had said, and subtracted
     {visit.neighbor.title}. That gave me the truth. Then I ran the truth backward through
     {counted(visit.amendments.size, "helper")}, last to first, spoiling it by exactly as much as
@@ -257,9 +269,15 @@ fn write_rescue(edit pen: Pen, visit: Visit, planted: Directions) {
     "Forgive me," I said, "but surely it's from the {place_name(planted.from)}, {legs(planted)}."
     """)
 
+  outcome = if planted == visit.meant {
+    "they went over it, and it came to the same thing"
+  } else {
+    "they put me right"
+  }
+
   pen.paragraph("""
     It was the first opinion I had offered in nine years. They looked at me with pity, and then,
-    one after another, they put me right.
+    one after another, {outcome}.
     """)
 }
 
@@ -270,9 +288,11 @@ fn verdict(edit pen: Pen, visit: Visit) -> Text {
   }
 
   if visit.followed == visit.meant {
+    is_unanimous = visit.said != visit.meant and everyone_objects(visit)
+    credit = if is_unanimous { ", and not one of our advisers had failed to make one" } else { "" }
     return """
       Compare the top line with the bottom. I have checked it many times. Every single error had met
-      another coming the opposite way, and not one person present had been right about anything.
+      another coming the opposite way{credit}.
       """
   }
 

@@ -111,7 +111,7 @@ fn jammed(edit pen: Pen, jam: Jam, earlier: [Step]) -> Text {
   if earlier.any(step => step.jam?.alley == jam.alley) {
     return pen.pick("same jam", [
       "Our route then took us through {alley} again, with the same result.",
-      "We stuck in {alley} a second time, in much the same positions.",
+      "We stuck in {alley} once more, in much the same positions.",
       "Then back into {alley}, which had not grown.",
     ])
   }

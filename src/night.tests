@@ -1,3 +1,4 @@
+import ./story { Story }
 import ./town { invented, plain_town }
 
 fn corner(column: streets.Column, row: streets.Row) -> Corner { Corner { column, row } }
@@ -78,6 +79,25 @@ test "the guitarrón player speaks only at the last balcony, and only late" (see
       expect i == visits.size - 1 and visit.arrived > 4 * 60 and visit.followed == visit.meant
     }
   }
+}
+
+test "he speaks only if one more wrong turn would have lost the night" (seed: Int) {
+  place = invented(seed)
+  night = play(place)
+  if night.ending() is not :steered { return }
+
+  var unaided = Night(place)
+  for _ in night.visits { unaided = unaided.after_visit(place, :keeps_quiet) }
+  if unaided.corner != place.address { unaided = unaided.after_visit(place, :speaks_up) }
+  expect unaided.clock > 475
+}
+
+test "on night 566 the helpers' own way would have arrived, but too late" {
+  place = copy Story(566).town
+  night = play(place)
+  var unaided = Night(place)
+  for _ in night.visits { unaided = unaided.after_visit(place, :keeps_quiet) }
+  expect night.ending() == :steered and unaided.corner == place.address and unaided.clock > 475
 }
 
 test "an alley lets eleven through, and jams on twelve" {

@@ -135,7 +135,7 @@ fn Replay.go_to(edit self, goal: Spot) -> List<Pace> {
 }
 
 // Passes the directions to everyone who was sung to earlier, except whoever gave them.
-pub fn pass_round(earlier: [Stop], giver: Neighbor, heard: Heard) -> List<Turn> {
+fn pass_round(earlier: [Stop], giver: Neighbor, heard: Heard) -> List<Turn> {
   var turns = List<Turn>(), before = heard
   for stop in earlier {
     who = stop.resident.title

@@ -1,0 +1,215 @@
+// Holds each remark that states a fact against a replay of the night. A new remark of that kind
+// needs a row here.
+import ./audit { meant_at }
+import ./march
+import ./neighbors
+import ./prose { counted, number, time }
+import ./reader { Heard, ways }
+import ./replay { Replay, Stop, Turn, on_one_line }
+
+// The remarks at a wrong balcony, each by some words that only it has.
+table Remark       | cue: Str {
+  ledger_explained | "I have since paced out"
+  own_house        | "Nobody was home"
+  encore           | "so much more the second time"
+  same_habit_like  | ", then, "
+  same_habit_had   | "We already had"
+  same_habit_as    | "Each thinks the other unreliable"
+  same_habit_too   | "You will remember"
+  one_helper       | "a throat was cleared"
+  helper_count     | " helpers"
+  not_standing     | "were not left standing"
+  still_stood      | "they still stood"
+  a_point_each     | "one small point each"
+  nothing_new      | "we had not heard before"
+  undid            | "happened to undo the damage"
+  unsaid           | "the other unsays"
+  contradicted     | "was accidentally right"
+  cancel_out       | "cancel out."
+  two_wrongs       | "Two wrongs do make a right"
+  all_canceled     | "Every single error had met"
+  all_erred        | "not one of our advisers"
+  was_correct      | "in possession of the correct directions"
+  right_a_moment   | "it was perfectly right"
+  stayed_in_bed    | "stayed in bed"
+  too_late         | "not enough night left"
+  unchanged        | "It came out unchanged"
+  put_right        | "they put me right"
+  same_thing       | "it came to the same thing"
+  backward         | "that is to say backward"
+  trumpet_seen     | "pare trumpet"
+}
+
+// Every turn at the directions, beginning with the resident's own slip.
+fn Stop.turns(self) -> List<Turn> {
+  slip = Turn { who: @resident.title, quirk: @quirk, before: meant_at(self), after: @said }
+  [slip].list() + @amendments
+}
+
+fn parts(way: Heard) -> List<Text> {
+  [way.sign, "{way.first}", "{way.way}", "{way.turn}", "{way.second}"]
+}
+
+fn Turn.touched(self) -> List<Int> {
+  List.filled_by(5, i => i).filter(i => parts(@before)[i] != parts(@after)[i])
+}
+
+// Whether `mender` put back just what `culprit` had put wrong, with nobody touching it in between.
+fn Stop.has_cancellation(self, culprit: Str, mender: Str) -> Bool {
+  turns = @turns()
+  meant = parts(meant_at(self))
+  first = turns.find_where(turn => turn.who == culprit) else return false
+  last = turns.find_where(turn => turn.who == mender) else return false
+  touched = turns[first].touched()
+  first < last
+    and not touched.is_empty()
+    and turns[last].touched() == touched
+    and turns[first + 1..last].all(turn => turn.touched().all(i => not touched.has(i)))
+    and touched.all(i => parts(turns[first].before)[i] == meant[i] == parts(turns[last].after)[i])
+}
+
+// The helpers who change something for the first time tonight.
+fn debuts(night: Replay, index: Int) -> List<Turn> {
+  earlier = night.stops[..index].flat_map(stop => stop.amendments)
+  night.stops[index].amendments.filter(turn => {
+    turn.before != turn.after
+      and earlier.all(old_turn => old_turn.who != turn.who or old_turn.before == old_turn.after)
+  })
+}
+
+// The neighbors who are named, in the order that they first come up.
+fn named_in(text: Str) -> List<Text> {
+  neighbors.Neighbor.all
+    .map(each => "{each.title}")
+    .filter(title => text.contains(title))
+    .sorted_by(title => text.cut_text(title).0.size)
+}
+
+fn Remark.is_true(self, paragraph: Str, night: Replay, index: Int) -> Bool {
+  stop = night.stops[index]
+  earlier = night.stops[..index]
+  visits_before = earlier.filter(each => each.home == stop.home)
+  meant = meant_at(stop)
+  names = named_in(paragraph)
+  match self {
+    :ledger_explained => index == 0
+    :own_house => night.roll.any(joiner => {
+      joiner.who == stop.resident.title
+        and joiner.why == "a jam"
+        and visits_before.is_empty()
+        and paragraph.contains("{joiner.who}, who had been with us since {time(joiner.minute)},")
+    })
+    :encore => visits_before is [before]
+      and before.said != stop.said
+      and on_one_line(stop.chapter)
+        .contains("been here at {time(before.arrived)}, and {stop.resident.title},")
+    :same_habit_like | :same_habit_had | :same_habit_as | :same_habit_too => {
+      names.filter(name => name != stop.resident.title) is [other]
+        and earlier.any(each => each.resident.title == other and each.quirk == stop.quirk)
+    }
+    :one_helper => stop.amendments.size == 1
+    :helper_count => paragraph.contains(" {counted(stop.amendments.size, "helper")}")
+    :not_standing => stop.followed != stop.said
+    :still_stood => stop.followed == stop.said
+    :a_point_each => stop.amendments.all(turn => turn.before != turn.after)
+    :nothing_new => debuts(night, index).is_empty()
+    :undid | :unsaid | :contradicted =>
+      names is [mender, culprit] and stop.has_cancellation(culprit, mender)
+    :cancel_out | :two_wrongs =>
+      names is [culprit, mender] and stop.has_cancellation(culprit, mender)
+    :all_canceled => stop.planted is none and stop.followed == meant
+    :all_erred => stop.turns().all(turn => turn.before != turn.after)
+    :was_correct | :right_a_moment | :stayed_in_bed => stop.followed != meant
+      and stop.amendments.any(
+        turn => names == [turn.who] and turn.before == meant and turn.after != meant
+      )
+    :too_late => stop.planted is not none
+    :unchanged | :same_thing => stop.planted == meant
+    :put_right => stop.planted != meant and stop.followed == meant
+    :backward => paragraph.count(@cue)
+      == [stop.followed.first, stop.followed.second].count(blocks => blocks < 0)
+    :trumpet_seen => paragraph.starts_with("The church struck midnight")
+      or (night.has_sweetheart() and stop.departed > 120)
+  }
+}
+
+// Returns the remarks that were made, and describes those that were false.
+fn judge(night: Replay) -> (Set<Remark>, List<Text>) {
+  var made = Set<Remark>(), lies = List<Text>()
+  for index, stop in night.stops {
+    for paragraph in stop.chapter.split_text("\n\n").map(on_one_line) {
+      for remark in Remark.all.filter(each => paragraph.contains(each.cue)) {
+        made.add(remark)
+        if not remark.is_true(paragraph, night, index) {
+          lies.push("night {night.tale.seed}, balcony {index + 1}: {remark}")
+        }
+      }
+    }
+  }
+
+  (made, lies)
+}
+
+// Each of these once had a false remark.
+const known_nights: List<Int> = [5, 18, 21, 39, 410, 504]
+
+test "no remark at a wrong balcony is false" (seed: Int) { expect judge(Replay(seed)).1 == [] }
+
+test "every remark is put to the test, so none has been reworded out of its check" {
+  var made = Set<Remark>()
+  for seed in known_nights + List.filled_by(100, seed => seed) {
+    (remarks, lies) = judge(Replay(seed))
+    expect lies == []
+    made.add_all(remarks)
+  }
+
+  expect Remark.all.filter(remark => not made.has(remark)) == []
+}
+
+fn deed(turn: Turn) -> Text {
+  Turn { before, after, .. } = turn
+  match turn.quirk {
+    :sides => if before.turn == 1 { "made the right a left" } else { "made the left a right" }
+    :bakery => if after.sign == "D" {
+      "undertook to lead us to the bakery"
+    } else {
+      "had the dentist's struck out"
+    }
+    :opposite | :quarter => "{ways[before.way]} became {ways[after.way]}"
+    :numbers => "the {number(before.first)} and the {number(before.second)} changed places"
+    :more => "let out the last stretch from {number(before.second)} to {number(after.second)}."
+    :less => "cut the first stretch from {number(before.first)} to {number(after.first)}."
+  }
+}
+
+test "a helper's first correction is quoted, with what it did" (seed: Int) {
+  night = Replay(seed)
+  for index, stop in night.stops {
+    if stop.planted is not none { continue }
+    chapter = on_one_line(stop.chapter)
+    quoted = stop.amendments.filter(turn => chapter.contains(",\" said {turn.who}, and "))
+    expect quoted == debuts(night, index)
+    for turn in quoted { expect chapter.contains("said {turn.who}, and {deed(turn)}") }
+  }
+}
+
+fn check_repeated_jams(night: Replay) {
+  var jammed = List<Text>()
+  for stop in night.stops {
+    walk_began = jammed.size
+    for sentence in march.sentences_of_walk(stop) {
+      lower = sentence.lower_ascii()
+      alley = night.tale.town.alleys.first_where(each => lower.contains(each.name.lower_ascii()))
+        else continue
+      is_told_as_repeat =
+        [" again", "once more", "second time", "back into"].any(cue => lower.contains(cue))
+      expect is_told_as_repeat == jammed[walk_began..].has(alley.name)
+      if lower.contains("second time") { expect jammed.count(name => name == alley.name) == 1 }
+      jammed.push(alley.name)
+    }
+  }
+}
+
+test "a jam is told as a repeat only if it is one" (seed: Int) { check_repeated_jams(Replay(seed)) }
+
+test "night 18 jams three times in one alley" { check_repeated_jams(Replay(18)) }
