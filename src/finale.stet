@@ -21,10 +21,21 @@ pub fn write(edit pen: Pen, tale: Story, gossip: Gossip) {
   write_answer(edit pen, tale)
   pen.paragraph(reconciliation(gossip))
 
-  pen.heading("The roll", "Sunup, on the steps of the bakery (the present one)")
+  pen.heading("The roll", "After sunup, on the steps of the bakery (the present one)")
   pen.paragraph("Don Refugio will not dismiss a company without counting it.")
   pen.verbatim(roll(tale))
   write_farewell(edit pen, tale)
+}
+
+// Whether the last directions went straight from their landmark to the house, as they may by going
+// the other way round the block.
+fn were_directions_good(tale: Story) -> Bool {
+  last = tale.night.visits[tale.night.visits.size - 1]
+  way = last.followed
+  way.first >= 0
+    and way.second >= 0
+    and last.steps.all(step => step.stride.edge is none)
+    and way.first + way.second == tale.town.site_of(way.from).blocks_to(tale.town.address)
 }
 
 fn arrival(tale: Story) -> Text {
@@ -32,6 +43,11 @@ fn arrival(tale: Story) -> Text {
     :canceled => """
       And so we arrived, by the shortest way from the landmark, like people who knew what they were
       doing. Each of our helpers privately takes the credit.
+      """
+    :stumbled if were_directions_good(tale) => """
+      Those were not the directions that had been meant: you have seen the accounts. They were
+      another set altogether, arrived at entirely by error, and there was nothing the matter with
+      them.
       """
     :stumbled => """
       Those directions were wrong. I want that on record: you have seen the accounts. But the town
@@ -52,9 +68,10 @@ fn proof_of_address(edit pen: Pen) -> Text {
 
 fn write_waking(edit pen: Pen, tale: Story) {
   beloved = tale.commission.sweetheart
+  over = if tale.night.clock % 60 == 0 { "" } else { "over " }
   pen.paragraph("""
     {capitalized(number(tale.night.crowd.heads() - musician_count))} people in slippers fell silent
-    without being asked. We had been on our feet for over {counted(tale.night.clock / 60, "hour")},
+    without being asked. We had been on our feet for {over}{counted(tale.night.clock / 60, "hour")},
     and there was not a button undone among us. Don Refugio lifted his bow, and we played the song
     that we had carried all night without spilling. At the second line a lamp was lit. At the third
     there was somebody at the rail, with {tale.commission.mark}, and it was {beloved.name}.
@@ -104,8 +121,8 @@ fn write_answer(edit pen: Pen, tale: Story) {
 
   pen.paragraph(pen.pick("answer", [
     """
-      {beloved.name} was the only person all night who did not cry. "Tell that coward yes," {they}
-      said, and then cried.
+      {beloved.name} was the only person we sang to all night who did not cry. "Tell that coward
+      yes," {they} said, and then cried.
       """,
     """
       {beloved.name} listened to the end, and a little past it. "Yes," {they} said. "It has been yes
