@@ -3,7 +3,7 @@ import ./prose { counted, number, time }
 import ./reader { Heard, Quirk, place_of, sign_of, ways }
 import ./replay { Replay, Stop, on_one_line }
 
-table margin_note(quirk: Quirk) -> Str {
+pub table margin_note(quirk: Quirk) -> Str {
   :sides    => "swaps left and right"
   :bakery   => "goes by the old bakery"
   :opposite => "goes the opposite way"

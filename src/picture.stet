@@ -139,9 +139,9 @@ fn walk_line(place: Town, steps: [Step], walk: Int, walk_count: Int) -> Html {
   line(path, walk_color(walk, walk_count), 2)
 }
 
-fn badge(x: Int, y: Int, color: Str, text: Str) -> Html {
+fn badge(x: Int, y: Int, color: Str, text: Str, radius: Int = 17) -> Html {
   """
-    <circle cx="{x}" cy="{y}" r="17" fill="{color}" stroke="{night_sky}" stroke-width="3"/>
+    <circle cx="{x}" cy="{y}" r="{radius}" fill="{color}" stroke="{night_sky}" stroke-width="3"/>
     {label(x, y + 6, if text.size > 2 { 12 } else { 18 }, night_sky, text)}
     """
 }
@@ -171,9 +171,11 @@ fn signs(tale: Story) -> List<Html> {
   for i, visit in visits {
     numbers = List.filled_by(visits.size, j => j).filter(j => visits[j].corner == visit.corner)
     text = numbers.map(j => "{j + 1}").join(",")
-    parts.push(
-      badge(x_of(visit.corner), y_of(visit.corner), walk_color(i + 1, visits.size + 1), text)
-    )
+    color = walk_color(i + 1, visits.size + 1)
+
+    // A first visit shows as a ring around a later one, so that each walk's color can be found.
+    radius = 17 + 8 * numbers.count(j => j > i)
+    parts.push(badge(x_of(visit.corner), y_of(visit.corner), color, text, radius))
   }
 
   parts.push(heart(x_of(tale.town.address), y_of(tale.town.address)))
