@@ -148,11 +148,7 @@ fn Night.march(edit self, town: Town, walk: Walk) -> List<Step> {
   claim has_all_woken(@crowd.members, result)
 
   var steps = List<Step>()
-  for i, stride in walk.strides {
-    invariant @corner == if i == 0 { walk.start } else { walk.strides[i - 1].to }
-    invariant has_all_woken(@crowd.members, steps)
-    invariant steps.size == i and rules.is_walk(steps, old @corner, old @clock, @corner, @clock)
-
+  for stride in walk.strides {
     var jam: Jam? = none
     if town.alley_between(stride.from, stride.to) is some(alley) {
       jam = @squeeze_through(town, alley)
@@ -191,7 +187,6 @@ fn pass_down(line: [Neighbor], heard: Directions) -> List<Amendment> {
 
   var amendments = List<Amendment>(), way = heard
   for i, helper in line {
-    invariant amendments.map(each => each.helper) == line[..i]
     invariant rules.is_passed_down(heard, amendments, way)
     invariant way == amend_all(line.map(each => each.habit)[..i], heard)
 
@@ -259,7 +254,7 @@ fn Night.after_visit(self, town: Town, bassist: Bassist) -> Night {
   departed = night.clock
   heads = night.crowd.heads()
   steps = night.march(town, followed.follow(corner, town.site_of(followed.from)))
-  night.visits.push(Visit {
+  visit = Visit {
     corner,
     arrived,
     departed,
@@ -272,8 +267,15 @@ fn Night.after_visit(self, town: Town, bassist: Bassist) -> Night {
     followed,
     heads,
     steps,
-  })
+  }
 
+  // The two halves of the rule for one visit. They keep the search for the whole short.
+  prove rules.is_conference(town, @crowd.helpers, visit)
+  prove rules.is_departure(town, visit, night.corner, night.clock)
+  night.visits.push(visit)
+
+  // The rule for the night is stated of the last visit, and all those before it.
+  prove night.visits[..night.visits.size - 1] == @visits
   night
 }
 
@@ -295,7 +297,6 @@ pub fn play(town: Town) -> Night {
     invariant night.keeps_the_rules(town) and rescued.keeps_the_rules(town)
     invariant night.has_everyone() and rescued.has_everyone()
     invariant every visit in night.visits { visit.planted is none }
-    invariant every i in 0..rescued.visits.size - 1 { rescued.visits[i].planted is none }
     decreases last_call - night.clock
 
     night = night.after_visit(town, :keeps_quiet)

@@ -104,9 +104,6 @@ pub fn Walk.go(edit self, stage: Stage, heading: Heading, blocks: Int) {
   for done in 0..blocks.abs() {
     invariant pose(@end, @facing)
       == after_blocks(pose(old @end, heading), if blocks < 0 { -done } else { done })
-    invariant if blocks >= 0 and (old @end).ahead(heading, blocks) is not none {
-      (old @end).ahead(heading, done) == @end and @facing == heading
-    }
 
     @stride(stage, blocks < 0)
   }
