@@ -15,9 +15,11 @@
 4. Anyone who joins stays accounted for: nobody vanishes, and nobody is counted twice.
 5. The band walks along real streets, a block at a time, and never leaves town.
 6. The same seed tells the same night.
+7. Whatever the chronicle or the map says happened, did happen: each figure, and each remark.
 
 ## Other rules
-- The band sets out at ten, and dawn is at six.
+- The band sets out at ten, and dawn is at six. A wrong serenade takes 22 minutes, each helper's turn
+  2, a block 2, a jam 7 more, and the client's song 5.
 - A seed skips towns whose night would end before three, or would go back to a balcony more than
   once. It also fixes the kind of ending: the guitarrón player steps in on about half of all nights.
 - The first wrong balcony is always at the north end of the right avenue, by the leader's habit.
@@ -25,8 +27,12 @@
   blocks is walked backward, and a turn is taken from whichever way the band is facing.
 - Neighbors give directions from their nearest landmark, except that those who go by the old bakery
   always start there. Nobody amends their own directions.
+- A habit can find nothing to change: swapping two equal numbers, or going by the old bakery when the
+  landmark is the church or the cantina. So a resident now and then gives the right directions.
+- The band walks to a landmark east or west first, and then north or south.
 - A neighbor who is already in the procession goes back upstairs to be serenaded.
 - Only the midnight bells and the client's song wake the sweetheart. Jams don't.
 - Head counts include the five musicians and each household, but no animals.
+- On the map, a balcony that's visited twice has the first walk's color as a ring around the second's.
 - `--out` and `--map` replace files that exist. If they name the same file, it gets the chronicle,
   and the exit code is 2.
