@@ -2,7 +2,36 @@
 # The map never replaces the chronicle. This is a script because only a shell can redirect.
 set -eu
 
-"$PROGRAM" --seed 7 > expected.txt
+"$PROGRAM" --seed 7 --map expected.svg > expected.txt
+ln -s night link
 
-"$PROGRAM" --seed 7 --map night > night || true
-cmp expected.txt night
+# Sends the chronicle to the file night in the way that $1 says, and the map to $2.
+tell() {
+  rm -f night
+  case $1 in
+    out) "$PROGRAM" --seed 7 --map "$2" --out night ;;
+    out-by-link) "$PROGRAM" --seed 7 --map "$2" --out link ;;
+    out-by-stdout) "$PROGRAM" --seed 7 --map "$2" --out /dev/stdout > night ;;
+    redirected) "$PROGRAM" --seed 7 --map "$2" > night ;;
+    appended) "$PROGRAM" --seed 7 --map "$2" >> night ;;
+  esac
+}
+
+for way in out out-by-link out-by-stdout redirected appended; do
+  for map in night ./night "$PWD/night" link; do
+    code=0
+    tell "$way" "$map" 2> /dev/null || code=$?
+    [ "$code" = 2 ] && cmp -s expected.txt night || { echo "$way, --map $map: exit $code"; exit 1; }
+  done
+
+  # Any other file gets the map, even one that's there already.
+  echo old > other
+  tell "$way" other
+  cmp expected.txt night
+  cmp expected.svg other
+done
+
+# A pipe or a device can't be replaced, so it may have both.
+cat expected.txt expected.svg > both
+"$PROGRAM" --seed 7 --map /dev/stdout | cmp both -
+"$PROGRAM" --seed 7 --map /dev/null > /dev/null
