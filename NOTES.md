@@ -34,5 +34,5 @@
 - Only the midnight bells and the client's song wake the sweetheart. Jams don't.
 - Head counts include the five musicians and each household, but no animals.
 - On the map, a balcony that's visited twice has the first walk's color as a ring around the second's.
-- `--out` and `--map` replace files that exist. If they name the same file, it gets the chronicle,
-  and the exit code is 2.
+- `--out` and `--map` replace files that exist. If `--map` names the file that the chronicle was
+  saved or redirected to, it keeps the chronicle, and the exit code is 2.

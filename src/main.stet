@@ -17,17 +17,19 @@ Options is cli.Cli {
 
 type MapWouldReplaceChronicle {}
 
+// Whether the chronicle has gone to `map`, by --out or by a shell's redirection. Two names can only
+// be compared once the file exists.
+fn holds_chronicle(map: Path, out: Path?) -> Bool {
+  if out is some(path) { return io.is_same_file(path, map) }
+  io.stat(map)?.kind == :file and io.is_same_file("/dev/stdout", map)
+}
+
 fn tell(options: Options) {
   tale = Story(options.seed else Random.below(1_000_000))
   io.save_or_print(options.out?.path(), add => add(chronicle.write(tale)))
 
   map = options.map else return
-
-  // Two names can only be compared once the file exists.
-  if options.out is some(out) and io.is_same_file(out.path(), map.path()) {
-    fail MapWouldReplaceChronicle {}
-  }
-
+  if holds_chronicle(map.path(), options.out?.path()) { fail MapWouldReplaceChronicle {} }
   io.save_or_print(map.path(), add => add(picture.draw(tale)))
 }
 
@@ -37,7 +39,7 @@ fn main() -> u8 {
     return match e {
       io.Error(reason) => io.report(1, "balcony: {reason}")
       MapWouldReplaceChronicle(_) => {
-        io.report(2, "balcony: --map and --out are the same file, so only the chronicle was saved")
+        io.report(2, "balcony: --map names the chronicle's file, so only the chronicle was saved")
       }
     }
   }
