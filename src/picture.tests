@@ -216,3 +216,9 @@ test "the legend says when each balcony was reached, and whose it was" (seed: In
     if night.has_sweetheart() { "had the spare trumpet" } else { "was at home all along" },
   ]
 }
+
+test "night 6 has landmarks side by side at the edge of town, and their signs are apart" {
+  texts = Drawing(Replay(6)).all("text")
+  (church, bakery) = (labeled(texts, "church"), labeled(texts, "bakery"))
+  expect (church.x - bakery.x).abs() >= 80 or (church.y - bakery.y).abs() >= 24
+}
