@@ -222,3 +222,60 @@ test "night 6 has landmarks side by side at the edge of town, and their signs ar
   (church, bakery) = (labeled(texts, "church"), labeled(texts, "bakery"))
   expect (church.x - bakery.x).abs() >= 80 or (church.y - bakery.y).abs() >= 24
 }
+
+data Bounds { left: Int, top: Int, right: Int, bottom: Int }
+
+fn Bounds.overlaps(self, other: Bounds) -> Bool {
+  @left < other.right and other.left < @right and @top < other.bottom and other.top < @bottom
+}
+
+// A text's are a guess, which is on the wide side for a serif font.
+fn Element.bounds(self) -> Bounds {
+  Point { x, y } = @center()
+  (across, down) = match @source.cut(' ').0 {
+    "circle" => (2 * @number("r"), 2 * @number("r"))
+    "rect" => (@number("width"), @number("height"))
+    else => (@words().char_count() * @number("font-size") * 55 / 100, @number("font-size"))
+  }
+
+  start = match @get("text-anchor") {
+    "start" => x
+    "end" => x - across
+    else => x - across / 2
+  }
+
+  Bounds { left: start, top: y - down / 2, right: start + across, bottom: y + down / 2 }
+}
+
+// The words that run off the page, or have a box, a circle or other words drawn over them.
+fn Drawing.spoiled_words(self) -> List<Text> {
+  [page, ..] = @all("svg") else panic("no picture")
+  [_, _, page_width, page_height] =
+    page.get("viewBox").words().filter_map(word => word.to_int()) else panic("no size")
+  shapes = @elements
+    .filter(each => each.source.cut(' ').0 is "text" | "rect" | "circle")[1..]
+    .map(each => (each, each.bounds()))
+
+  var spoiled = List<Text>()
+  for i, (text, bounds) in shapes {
+    if not text.source.starts_with("text ") { continue }
+    covers = shapes[i + 1..].filter(((_, other)) => other.overlaps(bounds))
+
+    // A corner's badge is meant to give way to a later one.
+    if covers.any(((cover, _)) => cover.center() == text.center()) {
+      if @spot_at(text.center()) is not none { continue }
+    }
+
+    is_on_page = 0 <= bounds.left
+      and bounds.right <= page_width
+      and 0 <= bounds.top
+      and bounds.bottom <= page_height
+    if not is_on_page or not covers.is_empty() { spoiled.push(text.words()) }
+  }
+
+  spoiled
+}
+
+test "every word on the map can be read" (seed: Int) {
+  expect Drawing(Replay(seed)).spoiled_words() == []
+}
