@@ -153,13 +153,20 @@ fn heart(x: Int, y: Int) -> Html {
     """
 }
 
+// Whether there's no roof for a sign to the east, because the town ends there or because the next
+// landmark's sign has been crowded onto it.
+fn is_crowded_west(place: Town, site: Corner) -> Bool {
+  next = site.ahead(:east, 1) else return true
+  place.landmark_at(next) is not none and is_crowded_west(place, next)
+}
+
 fn signs(tale: Story) -> List<Html> {
   var parts = List<Html>()
   for landmark in Landmark.all {
     site = tale.town.site_of(landmark)
 
     // The sign hangs on the nearest roof to the southeast, or failing that, toward the middle.
-    x = x_of(site) + if site.column == column_count - 1 { -62 } else { 62 }
+    x = x_of(site) + if is_crowded_west(tale.town, site) { -62 } else { 62 }
     y = y_of(site) + if site.row == row_count - 1 { -37 } else { 37 }
     parts.push(line("M{x_of(site)} {y_of(site)}L{(x + x_of(site)) / 2} {y}", moonlight, 3))
     parts.push(badge(x_of(site), y_of(site), moonlight, text_map.symbol(landmark)))
