@@ -100,6 +100,11 @@ test "on night 566 the helpers' own way would have arrived, but too late" {
   expect night.ending() == :steered and unaided.corner == place.address and unaided.clock > 475
 }
 
+test "he keeps quiet if luck gets there in time, where the right directions would be too slow" {
+  night = play(invented(9805))
+  expect night.ending() == :stumbled and night.clock == 466
+}
+
 test "an alley lets eleven through, and jams on twelve" {
   var place = plain_town()
   alley = Alley { name: "the Corset", from: corner(0, 0), to: corner(1, 0) }
