@@ -279,6 +279,14 @@ fn Night.after_visit(self, town: Town, bassist: Bassist) -> Night {
   night
 }
 
+// Whether the helpers, left to themselves from here on, get the band there in time.
+spec fn Night.arrives_unaided(self, town: Town) -> Bool {
+  decreases last_call - @clock
+
+  if @clock > last_call { return false }
+  @corner == town.address or @after_visit(town, :keeps_quiet).arrives_unaided(town)
+}
+
 // The band blunders on until it has the luck to arrive, or until one more blunder would leave no
 // time to recover. Then the guitarrón player speaks up.
 pub fn play(town: Town) -> Night {
@@ -287,6 +295,9 @@ pub fn play(town: Town) -> Night {
 
   // The guitarrón player only ever speaks up at the last wrong balcony.
   claim every i in 0..result.visits.size - 1 { result.visits[i].planted is none }
+
+  // And he does so just when the song would otherwise be late.
+  claim result.visits.all(visit => visit.planted is none) == Night(town).arrives_unaided(town)
   claim terminates
 
   var night = Night(town)
