@@ -279,16 +279,18 @@ fn Night.after_visit(self, town: Town, bassist: Bassist) -> Night {
   night
 }
 
-// Whether the helpers, left to themselves from here on, get the band there in time.
+// Whether the helpers, left to themselves from here on, get the band there in time. It says nothing
+// of a visit that panics.
 spec fn Night.arrives_unaided(self, town: Town) -> Bool {
   decreases last_call - @clock
 
   if @clock > last_call { return false }
-  @corner == town.address or @after_visit(town, :keeps_quiet).arrives_unaided(town)
+  if @corner == town.address { return true }
+  if @after_visit(town, :keeps_quiet) returns next { next.arrives_unaided(town) }
 }
 
-// The band blunders on until it has the luck to arrive, or until one more blunder would leave no
-// time to recover. Then the guitarrón player speaks up.
+// The band blunders on until it has the luck to arrive. If that luck wouldn't come in time, the
+// guitarrón player speaks up, at the last balcony from which he can still get it there.
 pub fn play(town: Town) -> Night {
   claim result.corner == town.address and result.clock + last_song_minutes <= dawn
   claim result.keeps_the_rules(town) and result.has_everyone()
@@ -308,18 +310,18 @@ pub fn play(town: Town) -> Night {
     invariant night.keeps_the_rules(town) and rescued.keeps_the_rules(town)
     invariant night.has_everyone() and rescued.has_everyone()
     invariant every visit in night.visits { visit.planted is none }
+    invariant rescued.visits.any(visit => visit.planted is not none)
+    invariant night.corner != town.address and night.clock <= last_call
+    invariant night.arrives_unaided(town) == Night(town).arrives_unaided(town)
     decreases last_call - night.clock
 
     night = night.after_visit(town, :keeps_quiet)
-    finished = if night.corner == town.address {
-      night
-    } else {
-      night.after_visit(town, :speaks_up)
-    }
+    if night.clock > last_call { return rescued }
+    if night.corner == town.address { return night }
 
-    if finished.clock > last_call { return rescued }
-    if night.corner == town.address { return finished }
-    rescued = finished
+    // Even if this is too late, the helpers' own way may be shorter than the right one.
+    steered = night.after_visit(town, :speaks_up)
+    if steered.clock <= last_call { rescued = steered }
   }
 }
 
