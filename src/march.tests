@@ -152,3 +152,9 @@ test "each walk is told as it happened, with its distances, about-turns, jams an
 test "so are those of the first three hundred nights, where the rarer wordings turn up" {
   check_walks(Replay(each(0..300)))
 }
+
+test "on night 219 midnight doesn't strike at a corner that's only reached at 12:01" {
+  text = on_one_line(Replay(219).chapters.join(" "))
+  expect text.contains("12:01, at Paciencia and Naranjos")
+  expect not text.contains("midnight while we were at Paciencia and Naranjos")
+}
