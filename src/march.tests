@@ -33,8 +33,16 @@ fn numbers_in(sentence: Str) -> List<Text> { figures(sentence, _ => false) }
 
 fn told_fact(night: Replay, sentence: Str) -> Text? {
   lower = sentence.lower_ascii()
-  if sentence.strip_prefix("The church struck midnight while we were at ") is some(corner) {
-    return "midnight at {corner}"
+  if sentence.strip_prefix("The church struck midnight while we were ") is some(place) {
+    how = if place.starts_with("at ") {
+      "at"
+    } else if place.contains("alley") {
+      "in a jam by"
+    } else {
+      "short of"
+    }
+
+    return "midnight {how} {place.words().list().last_items(3).join(" ")}"
   }
 
   if sentence.starts_with("A door opened") { return "the sweetheart came down" }
@@ -83,11 +91,21 @@ fn leg_fact(way: Str, blocks: Int, paces: [Pace]) -> Text {
   fact
 }
 
-fn midnight_facts(night: Replay) -> List<Text> {
+// Where the band is at midnight, on a block that's begun before then. It's only at a corner once
+// it has walked the whole of the block's two minutes, which come after any jam.
+fn place_at_midnight(night: Replay, pace: Pace) -> Text {
+  match pace.minute - 120 {
+    0 => "at {night.atlas.name(pace.to)}"
+    1 => "short of {night.atlas.name(pace.to)}"
+    else => "in a jam by {night.atlas.name(pace.from)}"
+  }
+}
+
+fn midnight_facts(night: Replay, place: Str) -> List<Text> {
   spot = night.bells else panic("midnight never struck")
   distance = spot.blocks_to(night.atlas.mark("*"))
   [
-    "midnight at {night.atlas.name(spot)}",
+    "midnight {place}",
     if night.has_sweetheart() {
       "the sweetheart came down"
     } else {
@@ -99,7 +117,10 @@ fn midnight_facts(night: Replay) -> List<Text> {
 fn true_facts(night: Replay, stop: Stop) -> List<Text> {
   way = stop.followed
   var facts = List<Text>()
-  if stop.arrived < 120 <= stop.departed { facts += midnight_facts(night) }
+  if stop.arrived < 120 <= stop.departed {
+    facts += midnight_facts(night, "at {night.atlas.name(stop.home)}")
+  }
+
   facts.push("set off, {stop.heads}")
   facts.push("{stop.approach.size} to the {place_of(way.sign)}")
   facts.push(leg_fact(ways[way.way], way.first, stop.first))
@@ -113,7 +134,10 @@ fn true_facts(night: Replay, stop: Stop) -> List<Text> {
       if not crush.woken.is_empty() { facts.push("woke {crush.woken.join(", ")}") }
     }
 
-    if minute < 120 <= pace.minute { facts += midnight_facts(night) }
+    if minute < 120 <= pace.minute {
+      facts += midnight_facts(night, place_at_midnight(night, pace))
+    }
+
     if pace.to == night.atlas.mark("*") and i < paces.size - 1 and not has_passed {
       facts.push("passed the right balcony at {time(pace.minute)}")
       has_passed = true
