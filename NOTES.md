@@ -32,6 +32,8 @@
 - The band walks to a landmark east or west first, and then north or south.
 - A neighbor who is already in the procession goes back upstairs to be serenaded.
 - Only the midnight bells and the client's song wake the sweetheart. Jams don't.
+- If midnight strikes between corners, the distance to the sweetheart is taken from the corner ahead,
+  or in a jam from the corner behind.
 - Head counts include the five musicians and each household, but no animals.
 - On the map, a balcony that's visited twice has the first walk's color as a ring around the second's.
 - `--out` and `--map` replace files that exist. If `--map` names the file that the chronicle was

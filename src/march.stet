@@ -1,7 +1,7 @@
 // The walk from one balcony to the next, with its jams, its bells and its near misses.
 import ./ledger { place_name }
 import ./neighbors { company }
-import ./night { Jam, Step, Visit, midnight }
+import ./night { Jam, Step, Visit, block_minutes, midnight }
 import ./prose { Pen, capitalized, counted, number, series, time }
 import ./story { Story }
 import ./streets { Heading, Stage }
@@ -9,7 +9,7 @@ import ./town { boundary }
 
 pub fn write(edit pen: Pen, tale: Story, index: Int) {
   visit = tale.night.visits[index]
-  if visit.arrived < midnight <= visit.departed { write_midnight(edit pen, tale) }
+  if visit.arrived < midnight <= visit.departed { write_midnight(edit pen, tale, "at") }
   pen.paragraph("{setting_off(edit pen, visit)} {route(edit pen, visit)}")
 
   var asides = List<Text>(), minute = visit.departed
@@ -17,7 +17,7 @@ pub fn write(edit pen: Pen, tale: Story, index: Int) {
     if step.jam is some(jam) { asides.push(jammed(edit pen, jam, visit.steps[..i])) }
     if minute < midnight <= step.minute {
       pen.paragraph(asides.take().join(" "))
-      write_midnight(edit pen, tale)
+      write_midnight(edit pen, tale, whereabouts(step))
     }
 
     if is_near_miss(tale, visit, i) { asides.push(near_miss(edit pen, tale, step)) }
@@ -163,9 +163,21 @@ fn near_miss(edit pen: Pen, tale: Story, step: Step) -> Text {
   ])
 }
 
-fn write_midnight(edit pen: Pen, tale: Story) {
+// How the band stood to its corner, if midnight struck during this step. A jam comes before the
+// walking, and has just been told.
+fn whereabouts(step: Step) -> Text {
+  if step.minute == midnight {
+    "at"
+  } else if step.minute - block_minutes < midnight {
+    "coming up to"
+  } else {
+    "stuck in that alley, just off"
+  }
+}
+
+fn write_midnight(edit pen: Pen, tale: Story, relation: Str) {
   corner = tale.night.corner_at_midnight else panic("midnight has struck")
-  bells = "The church struck midnight while we were at {tale.town.corner_name(corner)}."
+  bells = "The church struck midnight while we were {relation} {tale.town.corner_name(corner)}."
   if not tale.night.crowd.has(:sweetheart) {
     pen.paragraph("""
       {bells} {capitalized(counted(corner.blocks_to(tale.town.address), "block"))} away, I am told,

@@ -14,7 +14,7 @@ const last_call = dawn - last_song_minutes
 
 const serenade_minutes = 22  // This covers the song, the tears and the search for slippers.
 const amendment_minutes = 2
-const block_minutes = 2
+pub const block_minutes = 2
 const jam_minutes = 7
 const slowest_block = block_minutes + jam_minutes
 const town_span = streets.column_count + streets.row_count - 2  // In blocks, corner to corner.
