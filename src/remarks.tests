@@ -213,3 +213,15 @@ fn check_repeated_jams(night: Replay) {
 test "a jam is told as a repeat only if it is one" (seed: Int) { check_repeated_jams(Replay(seed)) }
 
 test "night 18 jams three times in one alley" { check_repeated_jams(Replay(18)) }
+
+test "nobody has a walk of no blocks, misses a house that's reached, or is several helpers" {
+  (seed, balcony, phrase) = each(
+    (3831, 10, "a good walk"),
+    (3831, 10, "lead us back"),
+    (117, 8, "this account would end here"),
+    (55, 10, "in possession of the correct directions"),
+    (11, 2, "All were true to form"),
+  )
+
+  expect not on_one_line(Replay(seed).stops[balcony - 1].chapter).contains(phrase)
+}
