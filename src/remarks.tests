@@ -12,6 +12,8 @@ table Remark       | cue: Str {
   ledger_explained | "I have since paced out"
   own_house        | "Nobody was home"
   encore           | "so much more the second time"
+  good_walk        | "a good walk"
+  led_back         | "lead us back"
   same_habit_like  | ", then, "
   same_habit_had   | "We already had"
   same_habit_as    | "Each thinks the other unreliable"
@@ -22,6 +24,7 @@ table Remark       | cue: Str {
   still_stood      | "they still stood"
   a_point_each     | "one small point each"
   nothing_new      | "we had not heard before"
+  all_true         | "All were true to form"
   undid            | "happened to undo the damage"
   unsaid           | "the other unsays"
   contradicted     | "was accidentally right"
@@ -103,6 +106,7 @@ fn Remark.is_true(self, paragraph: Str, night: Replay, index: Int) -> Bool {
       and before.said != stop.said
       and on_one_line(stop.chapter)
         .contains("been here at {time(before.arrived)}, and {stop.resident.title},")
+    :good_walk | :led_back => not earlier[index - 1].paces().is_empty()
     :same_habit_like | :same_habit_had | :same_habit_as | :same_habit_too => {
       names.filter(name => name != stop.resident.title) is [other]
         and earlier.any(each => each.resident.title == other and each.quirk == stop.quirk)
@@ -113,6 +117,7 @@ fn Remark.is_true(self, paragraph: Str, night: Replay, index: Int) -> Bool {
     :still_stood => stop.followed == stop.said
     :a_point_each => stop.amendments.all(turn => turn.before != turn.after)
     :nothing_new => debuts(night, index).is_empty()
+    :all_true => stop.amendments.size > 1
     :undid | :unsaid | :contradicted =>
       names is [mender, culprit] and stop.has_cancellation(culprit, mender)
     :cancel_out | :two_wrongs =>
@@ -120,6 +125,7 @@ fn Remark.is_true(self, paragraph: Str, night: Replay, index: Int) -> Bool {
     :all_canceled => stop.planted is none and stop.followed == meant
     :all_erred => stop.turns().all(turn => turn.before != turn.after)
     :was_correct | :right_a_moment | :stayed_in_bed => stop.followed != meant
+      and night.atlas.destination(stop.followed) != night.atlas.mark("*")
       and stop.amendments.any(
         turn => names == [turn.who] and turn.before == meant and turn.after != meant
       )
@@ -151,7 +157,7 @@ fn judge(night: Replay) -> (Set<Remark>, List<Text>) {
 }
 
 // Each of these once had a false remark.
-const known_nights: List<Int> = [5, 18, 21, 39, 410, 504]
+const known_nights: List<Int> = [5, 11, 18, 21, 39, 55, 117, 410, 504, 3831]
 
 test "no remark at a wrong balcony is false" (seed: Int) { expect judge(Replay(seed)).1 == [] }
 
