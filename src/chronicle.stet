@@ -16,7 +16,7 @@ pub fn write(tale: Story) -> Text uses nothing {
       "{time(visit.arrived)}, at {tale.town.corner_name(visit.corner)}",
     )
     serenade.write(edit pen, tale, index)
-    conference.write(edit pen, edit gossip, visit)
+    conference.write(edit pen, edit gossip, tale, index)
     march.write(edit pen, tale, index)
   }
 

@@ -5,6 +5,7 @@ import ./neighbors { Neighbor, company }
 import ./night { Visit }
 import ./portraits
 import ./prose { Pen, capitalized, counted, number }
+import ./story { Story }
 
 pub data Grudge { holder: Neighbor, against: Neighbor, cause: Text }
 
@@ -26,7 +27,8 @@ const grievances: List<Text> = [
   "something that neither can remember, and neither will forgive",
 ]
 
-pub fn write(edit pen: Pen, edit gossip: Gossip, visit: Visit) {
+pub fn write(edit pen: Pen, edit gossip: Gossip, tale: Story, index: Int) {
+  visit = tale.night.visits[index]
   pen.paragraph("{offer(edit pen, visit)} {descent(edit pen, visit)}")
   if visit.planted is some(planted) {
     write_rescue(edit pen, visit, planted)
@@ -42,7 +44,7 @@ pub fn write(edit pen: Pen, edit gossip: Gossip, visit: Visit) {
   }
 
   pen.verbatim(ledger.draw(visit))
-  pen.paragraph(verdict(edit pen, visit))
+  pen.paragraph(verdict(edit pen, visit, is_last: index == tale.night.visits.size - 1))
 }
 
 // "two blocks north, turn left, three blocks"
@@ -149,7 +151,7 @@ fn debuts(edit pen: Pen, edit gossip: Gossip, visit: Visit) -> Text {
   if sentences.is_empty() {
     return pen.pick("no debut", [
       "Nobody said anything that we had not heard before.",
-      "All were true to form.",
+      if visit.amendments.size == 1 { "It was true to form." } else { "All were true to form." },
       "It went as you would expect.",
     ])
   }
@@ -282,7 +284,7 @@ fn write_rescue(edit pen: Pen, visit: Visit, planted: Directions) {
 }
 
 // Remarks on directions that were right for a moment, or came out right in the end.
-fn verdict(edit pen: Pen, visit: Visit) -> Text {
+fn verdict(edit pen: Pen, visit: Visit, is_last: Bool) -> Text {
   if visit.planted is not none {
     return "Don Refugio looked at me for some time, and touched his hat."
   }
@@ -295,6 +297,9 @@ fn verdict(edit pen: Pen, visit: Visit) -> Text {
       another coming the opposite way{credit}.
       """
   }
+
+  // The last directions get there anyway, so there's nothing to mourn.
+  if is_last { return "" }
 
   changes = ledger.amendments(visit)
   spoiler = changes.last_where(

@@ -14,9 +14,10 @@ pub fn write(edit pen: Pen, tale: Story, index: Int) {
   pen.verse(["\"{song.title}\""] + song.lines.map(line => "  {line}"))
 
   if visit.found is :already_serenaded {
+    respite = if has_stayed_put(earlier) { "a moment" } else { "a good walk" }
     pen.paragraph("""
       {visit.neighbor.title} wept again, harder if anything, and said that one catches so much more
-      the second time. Having had a good walk to think it over, {visit.neighbor.pronoun.they} was
+      the second time. Having had {respite} to think it over, {visit.neighbor.pronoun.they} was
       also ready with fresh directions. As before, {visit.neighbor.pronoun.they}
       {portraits.rule(visit.neighbor.habit)}.
       """)
@@ -26,6 +27,11 @@ pub fn write(edit pen: Pen, tale: Story, index: Int) {
   portrait = portraits.of(visit.neighbor)
   pen.paragraph("{weeping(edit pen, tale, visit)} {portrait.tears}")
   pen.paragraph("{portrait.history} {diagnosis(edit pen, visit, earlier)}")
+}
+
+// Whether the latest directions came to no blocks at all.
+fn has_stayed_put(earlier: [Visit]) -> Bool {
+  earlier.last() is some(last) and last.steps.is_empty()
 }
 
 fn arrival(edit pen: Pen, tale: Story, visit: Visit, earlier: [Visit]) -> Text {
@@ -62,9 +68,10 @@ fn arrival(edit pen: Pen, tale: Story, visit: Visit, earlier: [Visit]) -> Text {
     :already_serenaded => {
       before = earlier.first_where(each => each.neighbor == who)
         else panic("this neighbor has been serenaded")
+      service = if has_stayed_put(earlier) { "keep us here" } else { "lead us back" }
       """
         I knew the geraniums. We had been here at {time(before.arrived)}, and {who.title}, who had
-        helped to lead us back, went upstairs without being asked. Don Refugio does not repeat a
+        helped to {service}, went upstairs without being asked. Don Refugio does not repeat a
         song in one night, nor acknowledge a balcony twice.
         """
     }
