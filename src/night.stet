@@ -292,7 +292,7 @@ spec fn Night.arrives_unaided(self, town: Town) -> Bool {
 // The band blunders on until it has the luck to arrive. If that luck wouldn't come in time, the
 // guitarrón player speaks up, at the last balcony from which he can still get it there.
 pub fn play(town: Town) -> Night {
-  claim result.corner == town.address and result.clock + last_song_minutes <= dawn
+  claim result.corner == town.address and rules.is_in_time(result.clock)
   claim result.keeps_the_rules(town) and result.has_everyone()
 
   // The guitarrón player only ever speaks up at the last wrong balcony.

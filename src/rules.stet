@@ -104,6 +104,9 @@ pub spec fn is_walk(steps: [Step], from: Corner, departed: Int, to: Corner, arri
     and is_walk(steps[..steps.size - 1], from, departed, start, began)
 }
 
+// Whether a band that arrives this many minutes after ten can sing for five before it's six.
+pub spec fn is_in_time(arrived: Int) -> Bool { arrived + 5 <= 8 * 60 }
+
 spec fn distance(one: Corner, other: Corner) -> Int {
   (one.column - other.column).abs() + (one.row - other.row).abs()
 }

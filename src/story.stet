@@ -2,7 +2,8 @@
 // happens in one.
 import random
 import ./commission { Commission }
-import ./night { Ending, Night, dawn, last_song_minutes }
+import ./night { Ending, Night }
+import ./rules
 import ./town { Town }
 
 const earliest_finish = 5 * 60  // Three in the morning.
@@ -14,7 +15,7 @@ pub type Story {
   pub readonly night: Night,
   pub readonly commission: Commission,
 }
-  claim @night.corner == @town.address and @night.clock + last_song_minutes <= dawn
+  claim @night.corner == @town.address and rules.is_in_time(@night.clock)
   claim @night.keeps_the_rules(@town) and @night.has_everyone()
 
 // Luck is rare this late in a night, so the seed chooses an ending to look for.
