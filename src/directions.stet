@@ -55,7 +55,7 @@ pub table Habit | summary: Str {
 pub fn Habit.amend(self, heard: Directions) -> Directions {
   claim rules.is_true_to_habit(self, heard, result)
 
-  // A habit is dependable. The only one that can sleep is the bakery's, when it isn't in question.
+  // A habit is dependable. It only sleeps if there's no bakery to move, or the numbers are equal.
   claim (result == heard) == match self {
     :old_bakery => heard.from is :cantina | :church
     :transposer => heard.first == heard.second

@@ -85,10 +85,18 @@ pub spec fn Night.has_everyone(self) -> Bool {
   }
 }
 
+// Whether the sweetheart is in the procession, if the band was recorded in earshot at midnight.
+pub spec fn Night.has_sweetheart_if_heard(self, town: Town) -> Bool {
+  if @corner_at_midnight is some(corner) and rules.is_in_earshot(town, corner) {
+    any member in @crowd.members { member.person == :sweetheart }
+  }
+}
+
 // All that's left on the napkin is the avenue, and the leader always takes it from the top.
 fn Night.new(town: Town) -> Night {
   claim result.clock <= town_span * slowest_block and result.crowd.helpers.is_empty()
   claim result.keeps_the_rules(town) and result.has_everyone()
+  claim result.has_sweetheart_if_heard(town)
 
   cantina = town.site_of(:cantina)
   var night = Night { corner: cantina }
@@ -103,6 +111,7 @@ fn Night.spend(edit self, town: Town, minutes: Int) {
   claim @clock == (old @clock) + minutes and @corner == old @corner
   claim @crowd.members.starts_with(old @crowd.members)
   claim @crowd.helpers == old @crowd.helpers
+  claim if (old self).has_sweetheart_if_heard(town) { @has_sweetheart_if_heard(town) }
 
   if @clock < midnight <= @clock + minutes {
     @corner_at_midnight = @corner
@@ -118,6 +127,7 @@ fn Night.squeeze_through(edit self, town: Town, alley: Alley) -> Jam? {
   claim @clock == (old @clock) + if result is none { 0 } else { jam_minutes }
   claim @crowd.helpers == old @crowd.helpers
   claim @crowd.members.starts_with(old @crowd.members)
+  claim if (old self).has_sweetheart_if_heard(town) { @has_sweetheart_if_heard(town) }
   claim if result is some(jam) {
     every neighbor in jam.woken { is_listed(@crowd.members, neighbor) }
   }
@@ -146,6 +156,7 @@ fn Night.march(edit self, town: Town, walk: Walk) -> List<Step> {
   claim result.size == walk.strides.size
   claim rules.is_walk(result, old @corner, old @clock, @corner, @clock)
   claim has_all_woken(@crowd.members, result)
+  claim if (old self).has_sweetheart_if_heard(town) { @has_sweetheart_if_heard(town) }
 
   var steps = List<Step>()
   for stride in walk.strides {
@@ -207,6 +218,7 @@ fn Night.after_visit(self, town: Town, bassist: Bassist) -> Night {
   claim (result.visits[@visits.size].planted is none) == (bassist is :keeps_quiet)
   claim if @keeps_the_rules(town) { result.keeps_the_rules(town) }
   claim if @has_everyone() { result.has_everyone() }
+  claim if @has_sweetheart_if_heard(town) { result.has_sweetheart_if_heard(town) }
   claim result.crowd.members.starts_with(@crowd.members)  // Nobody is lost along the way.
 
   // Whoever the helpers are, the guitarrón player gets the band there, by a short way.
@@ -294,6 +306,7 @@ spec fn Night.arrives_unaided(self, town: Town) -> Bool {
 pub fn play(town: Town) -> Night {
   claim result.corner == town.address and rules.is_in_time(result.clock)
   claim result.keeps_the_rules(town) and result.has_everyone()
+  claim result.has_sweetheart_if_heard(town)
 
   // The guitarrón player only ever speaks up at the last wrong balcony.
   claim every i in 0..result.visits.size - 1 { result.visits[i].planted is none }
@@ -309,6 +322,7 @@ pub fn play(town: Town) -> Night {
     invariant rescued.corner == town.address and rescued.clock <= last_call
     invariant night.keeps_the_rules(town) and rescued.keeps_the_rules(town)
     invariant night.has_everyone() and rescued.has_everyone()
+    invariant night.has_sweetheart_if_heard(town) and rescued.has_sweetheart_if_heard(town)
     invariant every visit in night.visits { visit.planted is none }
     invariant rescued.visits.any(visit => visit.planted is not none)
     invariant night.corner != town.address and night.clock <= last_call

@@ -107,6 +107,11 @@ pub spec fn is_walk(steps: [Step], from: Corner, departed: Int, to: Corner, arri
 // Whether a band that arrives this many minutes after ten can sing for five before it's six.
 pub spec fn is_in_time(arrived: Int) -> Bool { arrived + 5 <= 8 * 60 }
 
+// Whether the sweetheart hears a band that's at this corner when midnight strikes.
+pub spec fn is_in_earshot(town: Town, corner: Corner) -> Bool {
+  distance(corner, town.address) <= 2
+}
+
 spec fn distance(one: Corner, other: Corner) -> Int {
   (one.column - other.column).abs() + (one.row - other.row).abs()
 }

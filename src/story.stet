@@ -17,6 +17,7 @@ pub type Story {
 }
   claim @night.corner == @town.address and rules.is_in_time(@night.clock)
   claim @night.keeps_the_rules(@town) and @night.has_everyone()
+  claim @night.has_sweetheart_if_heard(@town)
 
 // Luck is rare this late in a night, so the seed chooses an ending to look for.
 const endings: List<Ending> = [:canceled, :stumbled, :steered, :steered]
