@@ -26,7 +26,8 @@
 - At the edge of town the band turns about and walks the blocks that are left. A negative number of
   blocks is walked backward, and a turn is taken from whichever way the band is facing.
 - Neighbors give directions from their nearest landmark, except that those who go by the old bakery
-  always start there. Nobody amends their own directions.
+  always start there. Asked again, they go the other way round the block. Nobody amends their own
+  directions.
 - A habit can find nothing to change: swapping two equal numbers, or going by the old bakery when the
   landmark is the church or the cantina. So a resident now and then gives the right directions.
 - The band walks to a landmark east or west first, and then north or south.
