@@ -296,7 +296,7 @@ fn Night.after_visit(self, town: Town, bassist: Bassist) -> Night {
 spec fn Night.arrives_unaided(self, town: Town) -> Bool {
   decreases last_call - @clock
 
-  if @clock > last_call { return false }
+  if not rules.is_in_time(@clock) { return false }
   if @corner == town.address { return true }
   if @after_visit(town, :keeps_quiet) returns next { next.arrives_unaided(town) }
 }
