@@ -1,10 +1,7 @@
 # Notes
 
 ## Open questions
-- The brief asks for a text file, and names formats for pictures and sound in case there are any.
-  This program makes the text and, on request, a map. It makes no sound. Is a recording wanted?
-- The brief says that helpers amend every set of directions. Here a helper is someone who has been
-  serenaded. People who were only woken by a jam walk along and amend nothing. Should they?
+None.
 
 ## Rules that must always hold
 1. The song reaches the right ears by dawn.
@@ -14,8 +11,15 @@
    later set, always in the same way.
 4. Anyone who joins stays accounted for: nobody vanishes, and nobody is counted twice.
 5. The band walks along real streets, a block at a time, and never leaves town.
-6. The same seed tells the same night.
-7. Whatever the chronicle or the map says happened, did happen: each figure, and each remark.
+6. The same seed tells the same night, and gives the same recording, byte for byte.
+7. Whatever the chronicle or the map says happened, did happen: each figure, and each remark. The
+   narrator's opinions aren't facts.
+8. The recording, the sleeve and the chronicle tell the same night. Every song, voice, block and jam
+   is heard once and in order, each track starts at the very sample that the sleeve says, and the
+   file stops at `End`.
+9. The client's song is heard once, and last, at the right balcony.
+10. Whatever the chronicle says of a serenade that can be heard is true of its track.
+11. The band is in tune, and is louder than the feet. Nothing clips or clicks.
 
 ## Other rules
 - The band sets out at ten, and dawn is at six. A wrong serenade takes 22 minutes, each helper's turn
@@ -37,5 +41,13 @@
   or in a jam from the corner behind.
 - Head counts include the five musicians and each household, but no animals.
 - On the map, a balcony that's visited twice has the first walk's color as a ring around the second's.
-- `--out` and `--map` replace files that exist. If `--map` names the file that the chronicle was
-  saved or redirected to, it keeps the chronicle, and the exit code is 2.
+- People who were only woken by a jam amend nothing, and so have no voice in the recording.
+- The bells follow the serenade (all 22 minutes of it), directions, block or jam during which
+  midnight strikes, or which ends just then. A jam is heard before its alley's block.
+- On the sleeve, blocks in a row share a line, and a walk of no blocks has none.
+- Every title has its own tune, and each habit its own phrase, the same on every night.
+- The text is written first, then the map, then the recording, and the first failure ends the run.
+  So may a pipe that closes early.
+- `--out`, `--map` and `--record` replace files that exist. But if `--map` names the file that the
+  chronicle or sleeve was saved or redirected to, or `--record` names that file or the map's, the
+  file is kept, and the exit code is 2.
