@@ -4,22 +4,30 @@ import ./finale
 import ./march
 import ./prologue
 import ./prose { Pen, number, time }
-import ./serenade
+import ./serenade { Performance }
 import ./story { Story }
 
-pub fn write(tale: Story) -> Text uses nothing {
-  var pen = Pen(tale.seed), gossip = Gossip {}
+// The songs are chosen along with the wording, so this is the only record of what was played.
+pub data Chronicle {
+  text: Text,
+  performances: List<Performance>,  // One for each wrong balcony.
+}
+
+pub fn write(tale: Story) -> Text { compose(tale).text }
+
+pub fn compose(tale: Story) -> Chronicle uses nothing {
+  var pen = Pen(tale.seed), gossip = Gossip {}, performances = List<Performance>()
   prologue.write(edit pen, tale)
   for index, visit in tale.night.visits {
     pen.heading(
       "Wrong balcony number {number(index + 1)}",
       "{time(visit.arrived)}, at {tale.town.corner_name(visit.corner)}",
     )
-    serenade.write(edit pen, tale, index)
+    performances.push(serenade.write(edit pen, tale, index))
     conference.write(edit pen, edit gossip, tale, index)
     march.write(edit pen, tale, index)
   }
 
   finale.write(edit pen, tale, gossip)
-  pen.text()
+  Chronicle { text: pen.text(), performances }
 }

@@ -108,3 +108,13 @@ test "the roll names everyone once, and adds up" (seed: Int) {
   heads = rows[1..].map(row => row.last_bytes(3).trim().to_int() else panic("no count"))
   expect heads[..heads.size - 1].sum() == heads[heads.size - 1]
 }
+
+test "each performance is the one that its chapter tells of" (seed: Int) {
+  tale = Story(seed)
+  parts = chapters(tale)
+  performances = compose(tale).performances
+  expect performances.size == tale.night.visits.size
+  for index, played in performances {
+    expect on_one_line(parts[index + 2]).contains("{played.touch.remark} \"{played.song.title}\"")
+  }
+}
