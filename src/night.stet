@@ -12,7 +12,7 @@ pub const dawn = 8 * 60
 pub const last_song_minutes = 5
 const last_call = dawn - last_song_minutes
 
-const serenade_minutes = 22  // This covers the song, the tears and the search for slippers.
+pub const serenade_minutes = 22  // This covers the song, the tears and the search for slippers.
 const amendment_minutes = 2
 pub const block_minutes = 2
 const jam_minutes = 7

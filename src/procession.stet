@@ -70,3 +70,9 @@ pub fn Person.heads(self) -> Int {
 pub fn Procession.heads(self) -> Int {
   musician_count + @members.sum(member => member.person.heads())
 }
+
+// Counts everyone who was in the street by this minute.
+pub fn Procession.heads_by(self, minute: Int) -> Int {
+  musician_count
+    + @members.sum(member => if member.minute <= minute { member.person.heads() } else { 0 })
+}
