@@ -78,3 +78,6 @@ pub fn of_night(tale: Story, performances: [Performance]) -> List<Cue> uses noth
 
   with_bells(events)
 }
+
+// When the cue after these begins, in half seconds.
+pub fn time_after(cues: [Cue]) -> Int { cues.sum(cue => cue.half_seconds()) }

@@ -42,3 +42,22 @@ test "the map never replaces the chronicle" with scenarios {
     expect read_file("night") == run_command("--seed 7").stdout
   })
 }
+
+test "--sleeve prints or saves the track list in place of the chronicle" with scenarios {
+  with_tool(() => {
+    expect run_command("--seed 1 --sleeve") == CommandResult { stdout: sleeve.expected(1) }
+    expect run_command("--seed 55 --sleeve --out sleeve.txt") == CommandResult {}
+    expect read_file("sleeve.txt") == sleeve.expected(55)
+  })
+}
+
+test "the map never replaces the sleeve" with scenarios {
+  with_tool(() => {
+    expect run_command("--seed 1 --sleeve --out night --map ./night") == CommandResult {
+      exit_code: 2,
+      stderr: "balcony: --map names the sleeve's file, so only the sleeve was saved\n",
+    }
+
+    expect read_file("night") == sleeve.expected(1)
+  })
+}
