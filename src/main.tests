@@ -61,3 +61,44 @@ test "the map never replaces the sleeve" with scenarios {
     expect read_file("night") == sleeve.expected(1)
   })
 }
+
+test "the recording never replaces the text or the map" with scenarios {
+  with_tool(() => {
+    expect run_command("--seed 1 --out night --record ./night") == CommandResult {
+      exit_code: 2,
+      stderr: "balcony: --record names the chronicle's file, so the recording wasn't saved\n",
+    }
+
+    expect read_file("night") == run_command("--seed 1").stdout
+
+    expect run_command("--seed 96 --sleeve --map both --record both") == CommandResult {
+      exit_code: 2,
+      stdout: sleeve.expected(96),
+      stderr: "balcony: --record names the map's file, so the recording wasn't saved\n",
+    }
+
+    expect read_file("both") is some(svg) and svg.starts_with("<svg")
+  })
+}
+
+test "a recording that can't be saved is named, after the text and the map" with scenarios {
+  with_tool(() => {
+    expect run_command("--seed 139 --sleeve --map night.svg --record missing/night.wav")
+      == CommandResult {
+        exit_code: 1,
+        stdout: sleeve.expected(139),
+        stderr: "balcony: \"missing/night.wav\": no such file or folder\n",
+      }
+
+    expect read_file("night.svg") is some(svg) and svg.starts_with("<svg")
+  })
+}
+
+test "nothing is recorded once the text or the map has failed" with scenarios {
+  (options, exit_code) =
+    each(("--out missing/a", 1), ("--map missing/a", 1), ("--out a --map a", 2))
+  with_tool(() => {
+    expect run_command("--seed 1 {options} --record night.wav").exit_code == exit_code
+    expect read_file("night.wav") is none
+  })
+}

@@ -1,5 +1,6 @@
 #!/bin/sh
-# The map never replaces the chronicle. This is a script because only a shell can redirect.
+# The map never replaces the text, and the recording replaces neither. This is a script because only
+# a shell can redirect.
 set -eu
 
 "$PROGRAM" --seed 7 --map expected.svg > expected.txt
@@ -35,3 +36,40 @@ done
 cat expected.txt expected.svg > both
 "$PROGRAM" --seed 7 --map /dev/stdout | cmp both -
 "$PROGRAM" --seed 7 --map /dev/null > /dev/null
+
+# Runs the program with these options, and expects night to be left with the contents of $1.
+spares() {
+  kept=$1
+  shift
+  code=0
+  "$PROGRAM" --seed 7 "$@" 2> message || code=$?
+  [ "$code" = 2 ] && cmp -s "$kept" night && grep -q -e "$culprit" message ||
+    { echo "$*: exit $code" >&2; exit 1; }
+}
+
+"$PROGRAM" --seed 7 --sleeve > sleeve.txt
+culprit=--map
+spares sleeve.txt --sleeve --map link > night
+
+culprit=--record
+for record in night ./night "$PWD/night" link; do
+  rm night
+  spares expected.txt --record "$record" --out night
+  spares expected.txt --record "$record" --out link
+  rm night
+  spares expected.txt --record "$record" >> night
+  rm night
+  spares expected.svg --record "$record" --map link > other
+done
+
+for record in night link /dev/stdout; do
+  spares expected.txt --record "$record" > night
+  spares sleeve.txt --record "$record" --sleeve --map other > night
+  spares expected.txt --record "$record" --out /dev/stdout > night
+  spares expected.txt --record "$record" --out night > night
+  spares expected.svg --record "$record" --out other --map /dev/stdout > night
+  spares expected.svg --record "$record" --out other --map night > night
+done
+
+ln night twin
+spares expected.txt --record twin --out night

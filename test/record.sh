@@ -1,0 +1,25 @@
+#!/bin/sh
+# Records whole nights with the built program, since a test's build is too slow for that.
+set -eu
+
+# Whether the recording $2 stops at the End of the sleeve $1.
+stops_at_end() {
+  samples=$(awk -F '[: ]' '/  End$/ { printf "%d", ($1 * 60 + $2) * 22050 }' "$1")
+  [ "$(head -c 4 "$2")" = RIFF ] && [ "$(wc -c < "$2")" -eq $((44 + 2 * samples)) ]
+}
+
+echo 'an old file' > night.wav
+"$PROGRAM" --seed 2 --sleeve --record night.wav > sleeve.txt
+"$PROGRAM" --seed 2 --sleeve | cmp sleeve.txt -
+stops_at_end sleeve.txt night.wav
+
+# A recording changes nothing else, and nothing else changes it.
+"$PROGRAM" --seed 96 --out night.txt --map night.svg --record night.wav > printed
+[ ! -s printed ]
+"$PROGRAM" --seed 96 --map alone.svg | cmp night.txt -
+cmp night.svg alone.svg
+"$PROGRAM" --seed 96 --sleeve --out sleeve.txt --record /dev/stdout | cmp night.wav -
+stops_at_end sleeve.txt night.wav
+
+# A device can't be replaced, so it may have everything.
+"$PROGRAM" --seed 96 --out /dev/null --record /dev/null
