@@ -3,9 +3,10 @@ import ./cues { Cue }
 import ./noises
 import ./sound { half_second }
 
-fn render(cue: Cue) -> List<F64> {
+fn render(cue: Cue, position: Int) -> List<F64> {
   var out = List.filled(cue.half_seconds() * half_second, 0.0)
   match cue {
+    :block(heads) => noises.block(edit out, heads, position)
     :bells => noises.midnight(edit out)
     else => {}
   }
@@ -15,6 +16,6 @@ fn render(cue: Cue) -> List<F64> {
 
 pub fn make(heard: [Cue]) -> List<F64> uses nothing {
   var samples = List<F64>()
-  for cue in heard { samples.extend(render(cue)) }
+  for position, cue in heard { samples.extend(render(cue, position)) }
   samples
 }

@@ -1,5 +1,6 @@
 // The mechanics of sound. Samples run from -1 to 1, and times are in seconds.
 import math { tau }
+import random
 
 pub const rate = 22_050
 pub const half_second = rate / 2  // In samples.
@@ -41,6 +42,17 @@ pub fn ring(edit out: [F64], start: F64, held: F64, partial: Partial) {
   add(edit out, start, seconds, time => {
     (now, next) = (next, pull * next - drag * now)
     now * ease(min(time * 300.0, (seconds - time) * 17.0))
+  })
+}
+
+// A swish of noise around this frequency, which swells quickly and fades slowly.
+pub fn rustle(edit out: [F64], start: F64, seconds: F64, center: F64, edit rng: random.Rng) {
+  pull = 1.6 * (tau * center / F64(rate)).cos()
+  var now = 0.0, before = 0.0, dulled = 0.0
+  add(edit out, start, seconds, time => {
+    dulled += 0.3 * (rng.float() - 0.5 - dulled)
+    (now, before) = (dulled + pull * now - 0.64 * before, now)
+    now * ease(5.0 * time / seconds) * ease(1.0 - time / seconds)
   })
 }
 
