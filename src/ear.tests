@@ -31,6 +31,19 @@ pub fn pitch_of(samples: [F64], low: Int, high: Int) -> Int {
     else panic("no pitches")
 }
 
+// How many cents above this pitch the sound around it is centered. Vibrato spreads a note to both
+// sides, so its strongest frequency wouldn't do.
+pub fn cents_off(samples: [F64], pitch: Int) -> F64 {
+  var moment = 0.0, total = 0.0
+  for cents in -60..=60 by 3 {
+    power = strength(samples, F64(pitch) + F64(cents) / 100.0).powi(2)
+    moment += F64(cents) * power
+    total += power
+  }
+
+  moment / total
+}
+
 // Counts the times that the sound suddenly gets louder.
 pub fn strokes(samples: [F64]) -> Int {
   var count = 0, previous = 0.0, was_rising = false
