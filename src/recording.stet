@@ -1,12 +1,17 @@
 // Turns the night's cues into sound. Each is made by itself, so none can spill into the next.
 import ./cues { Cue }
 import ./noises
-import ./sound { half_second }
+import ./sound { half_second, rate }
+import ./voices
 
 fn render(cue: Cue, position: Int) -> List<F64> {
   var out = List.filled(cue.half_seconds() * half_second, 0.0)
   match cue {
+    :directions(speakers) => for i, voice in speakers {
+      voices.speak(edit out[i * rate..(i + 1) * rate], voice)
+    }
     :block(heads) => noises.block(edit out, heads, position)
+    :jam(_) => voices.mutter(edit out, position)
     :bells => noises.midnight(edit out)
     else => {}
   }
