@@ -1,9 +1,11 @@
 // Who hired whom to sing what to whom. None of this affects where the band goes.
 import random
 import ./neighbors { Pronoun }
+import ./songbook
+import ./tune { Tune }
 
 pub data Character { name: Text, pronoun: Pronoun }
-pub data Song { title: Text, lines: List<Text> }
+pub data Song { title: Text, tune: Tune, lines: List<Text> }
 
 pub data Commission {
   band: Text,
@@ -68,9 +70,10 @@ const spills: List<Text> = [
   "The cantina's roof leaks in only one place. I need not go on.",
 ]
 
-const love_songs: List<Song> = [
+pub const love_songs: List<Song> = [
   Song {
     title: "The Long Way Round",
+    tune: songbook.long_way_round,
     lines: [
       "I have asked for you at every door,",
       "and been told, at every door, not here.",
@@ -80,6 +83,7 @@ const love_songs: List<Song> = [
   },
   Song {
     title: "Before the Roosters",
+    tune: songbook.before_the_roosters,
     lines: [
       "The moon has gone home, and the lamp's burning low,",
       "and I've worn through the soles of my pride.",
@@ -89,6 +93,7 @@ const love_songs: List<Song> = [
   },
   Song {
     title: "No Other Window",
+    tune: songbook.no_other_window,
     lines: [
       "There are other windows, I am told,",
       "and other hands that draw the blind.",
@@ -98,6 +103,7 @@ const love_songs: List<Song> = [
   },
   Song {
     title: "What the Water Left",
+    tune: songbook.what_the_water_left,
     lines: [
       "I wrote you a letter, the rain read it first,",
       "and it carried away every line.",

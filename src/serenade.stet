@@ -3,6 +3,7 @@ import ./commission { Song }
 import ./night { Visit }
 import ./portraits
 import ./prose { Pen, time }
+import ./songbook
 import ./story { Story }
 
 // What the guitarrón player singles out in a performance.
@@ -152,9 +153,10 @@ fn diagnosis(edit pen: Pen, visit: Visit, earlier: [Visit]) -> Text {
 }
 
 // The songs that bring a person to the window. The client's own is saved for the right house.
-const repertoire: List<Song> = [
+pub const repertoire: List<Song> = [
   Song {
     title: "Open, If Only an Inch",
+    tune: songbook.only_an_inch,
     lines: [
       "I don't ask for the door, I don't ask for the key,",
       "only leave me the width of a sigh.",
@@ -162,6 +164,7 @@ const repertoire: List<Song> = [
   },
   Song {
     title: "The Ungrateful Dove",
+    tune: songbook.ungrateful_dove,
     lines: [
       "I fed you all winter, my dove, from my hand,",
       "and you nest on the roof of my cousin.",
@@ -169,10 +172,12 @@ const repertoire: List<Song> = [
   },
   Song {
     title: "Four Walls and Your Absence",
+    tune: songbook.four_walls,
     lines: ["I have set two cups on the table again,", "and I drink from them both, to be fair."],
   },
   Song {
     title: "Lie to Me Slower",
+    tune: songbook.lie_to_me_slower,
     lines: [
       "I know that it's false that you love me, my own,",
       "but you say it too fast to enjoy.",
@@ -180,14 +185,17 @@ const repertoire: List<Song> = [
   },
   Song {
     title: "The Horse Knows the Way",
+    tune: songbook.horse_knows,
     lines: ["I swore that I'd never come back to your street,", "but nobody swore in the horse."],
   },
   Song {
     title: "Little Green Lime",
+    tune: songbook.little_green_lime,
     lines: ["So small and so bitter, so hard to get at,", "and nothing tastes right without you."],
   },
   Song {
     title: "I Am Perfectly Well",
+    tune: songbook.perfectly_well,
     lines: [
       "I have not thought of you once since the spring,",
       "as I tell the whole bar every night.",
@@ -195,10 +203,12 @@ const repertoire: List<Song> = [
   },
   Song {
     title: "Moon, Mind Your Business",
+    tune: songbook.moon,
     lines: ["Moon, you have seen me here seven nights running.", "Moon, have you nowhere to be?"],
   },
   Song {
     title: "Bury Me Near the Bus Stop",
+    tune: songbook.bus_stop,
     lines: [
       "Lay me down where the six-fifteen passes, my friends,",
       "for she sometimes gets off with her shopping.",
@@ -206,18 +216,22 @@ const repertoire: List<Song> = [
   },
   Song {
     title: "Your Mother Was Right",
+    tune: songbook.your_mother,
     lines: ["She said I was idle, she said I was poor,", "she said I'd be back. Here I am."],
   },
   Song {
     title: "The Well",
+    tune: songbook.well,
     lines: ["I let down my heart on a very long rope,", "and I'm listening still for the splash."],
   },
   Song {
     title: "Half a Tortilla",
+    tune: songbook.half_a_tortilla,
     lines: ["I had little enough, and I tore it in two,", "and I found I had more than before."],
   },
   Song {
     title: "Ashes of Tuesday",
+    tune: songbook.ashes_of_tuesday,
     lines: [
       "You left on a Monday. I bore it quite well.",
       "It's the rest of the week that I mind.",
@@ -225,6 +239,7 @@ const repertoire: List<Song> = [
   },
   Song {
     title: "Sleep, Then",
+    tune: songbook.sleep_then,
     lines: [
       "If you're dreaming of someone, dream on, I can wait,",
       "and I hope he is kind, and looks like me.",
@@ -232,6 +247,7 @@ const repertoire: List<Song> = [
   },
   Song {
     title: "The Swallow's Forwarding Address",
+    tune: songbook.swallow,
     lines: [
       "Every year she comes back to the very same eave.",
       "Who tells her? And would he tell me?",
@@ -239,6 +255,7 @@ const repertoire: List<Song> = [
   },
   Song {
     title: "Rain on the Other Roof",
+    tune: songbook.other_roof,
     lines: [
       "It is raining on your house and raining on mine,",
       "so we still have that much in common.",
