@@ -1,4 +1,5 @@
 // Turns the night's cues into sound. Each is made by itself, so none can spill into the next.
+import ./band
 import ./cues { Cue }
 import ./noises
 import ./sound { half_second, rate }
@@ -7,6 +8,7 @@ import ./voices
 fn render(cue: Cue, position: Int) -> List<F64> {
   var out = List.filled(cue.half_seconds() * half_second, 0.0)
   match cue {
+    :serenade(played, _) => band.play_serenade(edit out, played)
     :directions(speakers) => for i, voice in speakers {
       voices.speak(edit out[i * rate..(i + 1) * rate], voice)
     }

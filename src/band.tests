@@ -1,0 +1,17 @@
+import ./ear { between, cents_off, expect_clean, silence, volume }
+import ./noises { stride }
+import ./serenade { Touch, repertoire }
+
+fn heard(played: Performance) -> List<F64> {
+  var out = silence(16.0)
+  play_serenade(edit out, played)
+  out
+}
+
+test "a serenade is clean, ends in tune, and is louder than the whole town's feet" {
+  song = each(repertoire)
+  samples = heard(Performance { song, touch: :flawless })
+  expect_clean(samples)
+  expect cents_off(between(samples, 14.3, 15.1), song.tune.key.keynote).abs() < 5.0
+  expect volume(samples) > 2.0 * volume(stride(120, 0))
+}
