@@ -1,8 +1,9 @@
 // Who plays what in each song.
 import ./instruments { Note }
 import ./score { Score }
-import ./serenade { Performance }
-import ./tune { Bar, Chord, Written }
+import ./serenade { Performance, Touch }
+import ./touches
+import ./tune { Bar, Chord, Tune, Written }
 
 const line_bars = 4
 const lowest_violin_degree = -7  // In the key of G, this is the open G string.
@@ -15,6 +16,11 @@ fn degree_below(degree: Int, chord: Chord) -> Int {
   }) else panic("a chord has a note within a fourth")
 }
 
+// In strict thirds, he goes above the tune where the third below isn't in the chord.
+fn degree_a_third_away(degree: Int, chord: Chord) -> Int {
+  if degree_below(degree, chord) == degree - 2 { degree - 2 } else { degree + 2 }
+}
+
 fn harmonized(bar: Bar, partner: fn(Int, Chord) -> Int) -> Bar {
   melody = bar.melody.map(note => Written { ..note, degree: partner(note.degree, bar.chord) })
   Bar { ..bar, melody }
@@ -23,6 +29,26 @@ fn harmonized(bar: Bar, partner: fn(Int, Chord) -> Int) -> Bar {
 fn violins(edit score: Score, index: Int, bar: Bar, level: F64) {
   score.play(:first_violin, index, bar, level)
   score.play(:second_violin, index, harmonized(bar, degree_below), 0.7 * level)
+}
+
+fn violins_in_thirds(edit score: Score, index: Int, bar: Bar) {
+  score.play(:first_violin, index, bar, 0.9)
+  score.play(:second_violin, index, harmonized(bar, degree_a_third_away), 0.8)
+}
+
+// The violins cut the tune's long note short, and go up the scale together from it.
+fn climb(edit score: Score, index: Int, bar: Bar) {
+  from = bar.melody[0].degree
+  var melody: List<Written> = [
+    Written { step: 0, steps: score.tune.rhythm.steps - 4, degree: from },
+  ]
+  for i in 1..=4 {
+    melody.push(Written { step: melody[0].steps + i - 1, steps: 1, degree: from + i })
+  }
+
+  scale = Bar { ..bar, melody }
+  score.play(:first_violin, index, scale, 0.9)
+  score.play(:second_violin, index, harmonized(scale, (degree, _) => degree - 2), 0.8)
 }
 
 // A figure on the chord, to fill the bar in which the tune rests.
@@ -39,7 +65,7 @@ fn answer(score: Score, index: Int) -> Bar {
 }
 
 // Who has the tune for a line.
-type Lead = violins | trumpet
+type Lead = violins | thirds | beto | trumpet
 
 fn play_line(edit score: Score, line: Int, lead: Lead) {
   last = line_bars * line + line_bars - 1
@@ -47,6 +73,9 @@ fn play_line(edit score: Score, line: Int, lead: Lead) {
     bar = score.tune.bars[index]
     match lead {
       :violins => violins(edit score, index, bar, 0.9)
+      :thirds if index == last and line == 0 => climb(edit score, index, bar)
+      :thirds => violins_in_thirds(edit score, index, bar)
+      :beto => score.play(:second_violin, index, bar, 1.2)
       :trumpet => {
         score.play(:trumpet, index, bar, 1.0)
         if index < last { violins(edit score, index, backing(score, bar.chord), 0.35) }
@@ -54,10 +83,10 @@ fn play_line(edit score: Score, line: Int, lead: Lead) {
     }
   }
 
-  if lead is :trumpet {
-    violins(edit score, last, answer(score, last), 0.7)
-  } else {
-    score.play(:trumpet, last, answer(score, last), 0.9)
+  match lead {
+    :trumpet => violins(edit score, last, answer(score, last), 0.7)
+    :thirds if line == 0 => {}
+    :violins | :thirds | :beto => score.play(:trumpet, last, answer(score, last), 0.9)
   }
 }
 
@@ -86,21 +115,66 @@ fn sign_off(edit score: Score) {
   tutti(edit score, :tonic, 0, last + 1.0, 0.75)
 }
 
+// One last chord, held until the clock says `until`, with the vihuela rolling under it.
+fn hold_last_chord(edit score: Score, until: F64) {
+  last = F64(score.tune.bars.size - 1)
+  length = (until - score.time_of(last)) / score.bar_seconds
+  tutti(edit score, :tonic, 0, last, length)
+
+  var at = 0.2, is_down = false
+  while at < length - 0.2 {
+    score.strum(:tonic, last + at, 0.12, 0.35 - 0.2 * at / length, is_down)
+    (at, is_down) = (at + 0.09, not is_down)
+  }
+}
+
 // Everyone takes the bar that leads home.
-fn lead_home(edit score: Score) {
+fn lead_home(edit score: Score, level: F64) {
   index = score.tune.bars.size - 2
   bar = score.tune.bars[index]
-  violins(edit score, index, bar, 0.8)
-  score.play(:trumpet, index, bar, 0.8)
+  violins(edit score, index, bar, level)
+  score.play(:trumpet, index, bar, level)
+}
+
+// A track is always 16 seconds, so a performance that lingers somewhere has no time to sign off.
+// It holds its last chord until `holds_until` instead.
+data Plan {
+  first: Lead = :violins,
+  second: Lead = :trumpet,
+  bar_seconds: F64 = 1.4,
+  holds_until: F64? = none,
+}
+
+table plan_for(touch: Touch) -> Plan {
+  :thirds        => Plan { first: :thirds, second: :thirds }
+  :second_violin => Plan { second: :beto }
+  :bell_up       => Plan { first: :trumpet }
+  :slow          => Plan { bar_seconds: 1.62, holds_until: 15.7 }
+  :high_note     => Plan { second: :violins, bar_seconds: 1.32, holds_until: 15.5 }
+  :hanging_chord => Plan { bar_seconds: 1.3, holds_until: 15.85 }
+  :breath        => Plan { bar_seconds: 1.37 }
+  :soft_entrance or :rippling or :bass_run or :flawless or :in_g => Plan {}
 }
 
 pub fn serenade(played: Performance) -> List<Note> {
-  var score = Score { tune: played.song.tune, bar_seconds: 1.4 }
-  play_line(edit score, 0, :violins)
-  play_line(edit score, 1, :trumpet)
-  lead_home(edit score)
-  score.bass_line()
-  for index in 0..score.tune.bars.size - 1 { score.strum_bar(index) }
-  sign_off(edit score)
+  Performance { song, touch } = played
+  plan = plan_for(touch)
+  var score = Score {
+    tune: if touch is :in_g { Tune { ..song.tune, key: :g } } else { song.tune },
+    bar_seconds: plan.bar_seconds,
+    pause: touches.pause(song.tune, touch),
+  }
+
+  play_line(edit score, 0, plan.first)
+  play_line(edit score, 1, plan.second)
+  lead_home(edit score, if touch is :bass_run { 0.25 } else { 0.8 })
+  score.accompany()
+  if plan.holds_until is some(until) {
+    hold_last_chord(edit score, until)
+  } else {
+    sign_off(edit score)
+  }
+
+  touches.apply(edit score, touch)
   score.notes
 }

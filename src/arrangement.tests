@@ -1,7 +1,7 @@
 import ./instruments { Instrument }
 import ./serenade { Touch, repertoire }
 
-fn part(notes: [Note], instrument: Instrument) -> List<Note> {
+pub fn part(notes: [Note], instrument: Instrument) -> List<Note> {
   notes.filter(note => note.instrument == instrument).sorted_by(note => note.start)
 }
 

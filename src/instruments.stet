@@ -49,7 +49,10 @@ const trumpet = Timbre {
 // The strength of each harmonic of a plucked string, and how long the first one lasts.
 data Pluck { harmonics: List<F64>, decay: F64 }
 
-const vihuela = Pluck { harmonics: [0.5, 0.55, 0.42, 0.3, 0.16, 0.1, 0.13, 0.1, 0.06], decay: 0.4 }
+const vihuela = Pluck {
+  harmonics: [0.45, 0.55, 0.45, 0.36, 0.24, 0.16, 0.2, 0.17, 0.12, 0.08],
+  decay: 0.4,
+}
 
 // It's played in octaves, so the even harmonics are strong.
 const guitarron = Pluck { harmonics: [1.7, 1.3, 0.5, 0.55, 0.15, 0.2, 0.06, 0.08], decay: 0.6 }

@@ -71,7 +71,7 @@ pub fn Score.bass_pitch(self, degree: Int, chord: Chord) -> Int {
 }
 
 // The guitarrón takes each chord's root first, and then goes between that and the fifth.
-pub fn Score.bass_line(edit self) {
+fn Score.bass_line(edit self) {
   pattern = @tune.rhythm.bass
   var is_on_root = false
   for index, bar in copy @tune.bars[..@tune.bars.size - 1] {
@@ -86,13 +86,19 @@ pub fn Score.bass_line(edit self) {
 }
 
 // One bar of the vihuela. A stroke straight after another goes back the other way, more lightly.
-pub fn Score.strum_bar(edit self, index: Int) {
+fn Score.strum_bar(edit self, index: Int) {
   pattern = @tune.rhythm.strums
   for step, mark in pattern.bytes {
     if mark != 'x' { continue }
     is_down = step == 0 or pattern[step - 1] != 'x'
     steps = if pattern.get(step + 1) == '.' { 2 } else { 1 }
-    level = if is_down { 0.6 } else { 0.45 }
+    level = if is_down { 0.65 } else { 0.5 }
     @strum(@tune.bars[index].chord, F64(index) + @span(step), @span(steps), level, is_down)
   }
+}
+
+// The guitarrón and the vihuela keep the rhythm up to the last bar.
+pub fn Score.accompany(edit self) {
+  @bass_line()
+  for index in 0..@tune.bars.size - 1 { @strum_bar(index) }
 }
