@@ -2,6 +2,7 @@
 import ./instruments { Note }
 import ./score { Score }
 import ./serenade { Performance, Touch }
+import ./tone { Tone }
 import ./touches
 import ./tune { Bar, Chord, Tune, Written }
 
@@ -177,4 +178,39 @@ pub fn serenade(played: Performance) -> List<Note> {
 
   touches.apply(edit score, touch)
   score.notes
+}
+
+// The band's notes, and those of the refrain as the street is meant to sing them.
+pub data Finale { notes: List<Note>, refrain: List<Tone> }
+
+// This one isn't hurried, and its last chord is left time to die away.
+pub fn clients_song(tune: Tune) -> Finale {
+  last_chord_ends = 31.2
+  var score = Score { tune, bar_seconds: 1.63 }
+  for line in 0..4 {
+    play_line(edit score, line, if line % 2 == 0 { :violins } else { :trumpet })
+  }
+
+  lead_home(edit score, 0.8)
+  score.accompany()
+  hold_last_chord(edit score, last_chord_ends)
+
+  var refrain = List<Tone>()
+  for index in 2 * line_bars..tune.bars.size {
+    bar = tune.bars[index]
+    for note in bar.melody {
+      at = F64(index) + score.span(note.step)
+      start = score.time_of(at)
+      end = if index == tune.bars.size - 1 {
+        last_chord_ends
+      } else {
+        score.time_of(at + score.span(note.steps))
+      }
+
+      pitch = F64(tune.key.pitch(note.degree, bar.chord))
+      refrain.push(Tone { start, seconds: end - start - 0.06, pitch, level: 1.0 })
+    }
+  }
+
+  Finale { notes: score.notes, refrain }
 }

@@ -1,3 +1,4 @@
+import ./commission { love_songs }
 import ./instruments { Instrument }
 import ./serenade { Touch, repertoire }
 
@@ -52,5 +53,15 @@ test "the tune is always on top, whoever has it" {
         .max_by(note => note.level)
       expect loudest?.pitch == song.tune.key.pitch(written.degree, bar.chord)
     }
+  }
+}
+
+test "a client's song has five playable parts, and the street has the tune from the third line on" {
+  tune = each(love_songs).tune
+  finale = clients_song(tune)
+  expect_proper(finale.notes, 32.0)
+  expect finale.refrain.size == tune.bars[8..].sum(bar => bar.melody.size)
+  for sung in finale.refrain {
+    expect finale.notes.any(note => note.start == sung.start and F64(note.pitch) == sung.pitch)
   }
 }

@@ -8,14 +8,14 @@ import ./story { Story }
 
 pub type Voice = neighbor(Neighbor) | low_g
 
-// Each Int is a head count, which includes the band.
+// A block has its head count, which includes the band.
 pub type Cue =
   | serenade(Performance, Neighbor)
   | directions(List<Voice>)
   | block(Int)
   | jam(Jam)
   | bells
-  | clients_song(Commission, Int)
+  | clients_song(Commission)
 
 pub fn Cue.half_seconds(self) -> Int {
   match self {
@@ -24,7 +24,7 @@ pub fn Cue.half_seconds(self) -> Int {
     :block(_) => 1
     :jam(_) => 4
     :bells => 12
-    :clients_song(_, _) => 64
+    :clients_song(_) => 64
   }
 }
 
@@ -72,7 +72,7 @@ pub fn of_night(tale: Story, performances: [Performance]) -> List<Cue> uses noth
   var events = walk(tale.night.opening, crowd)
   for i, visit in tale.night.visits { events += wrong_balcony(visit, performances[i], crowd) }
   events.push(Event {
-    cue: :clients_song(tale.commission, crowd.heads()),
+    cue: :clients_song(tale.commission),
     ended: tale.night.clock + last_song_minutes,
   })
 

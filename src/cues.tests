@@ -16,7 +16,7 @@ fn describe(cue: Cue) -> Text {
     :block(heads) => "{heads} walk"
     :jam(jam) => "{jam.heads} stick in {jam.alley.name}"
     :bells => "bells"
-    :clients_song(job, heads) => "\"{job.song.title}\" to {job.sweetheart.name} by {heads}"
+    :clients_song(job) => "\"{job.song.title}\" to {job.sweetheart.name}"
   }
 }
 
@@ -60,7 +60,7 @@ fn check_cues(seed: Int) {
   }
 
   song = title_in(night.chapters[night.chapters.size - 2])
-  listener.hear("{song} to {night.tale.commission.sweetheart.name} by {night.heads()}", 5)
+  listener.hear("{song} to {night.tale.commission.sweetheart.name}", 5)
   expect of_seed(seed).map(describe) == listener.heard
 }
 

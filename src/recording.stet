@@ -15,7 +15,7 @@ fn render(cue: Cue, position: Int) -> List<F64> {
     :block(heads) => noises.block(edit out, heads, position)
     :jam(_) => voices.mutter(edit out, position)
     :bells => noises.midnight(edit out)
-    else => {}
+    :clients_song(job) => band.play_clients_song(edit out, job.song.tune)
   }
 
   out

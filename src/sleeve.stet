@@ -17,7 +17,7 @@ fn track_name(rest: [Cue]) -> Text {
     }
     :jam(jam) => "Jam in {jam.alley.name}"
     :bells => "Midnight"
-    :clients_song(job, _) => "\"{job.song.title}\", for {job.sweetheart.name}"
+    :clients_song(job) => "\"{job.song.title}\", for {job.sweetheart.name}"
   }
 }
 

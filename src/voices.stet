@@ -7,17 +7,18 @@ import ./sound
 import ./tone { Formant, Timbre, Tone }
 
 // The two resonances that make each vowel, in hertz.
-pub table Vowel | low: F64 | high: F64 {
-  ah            | 750.0    | 1200.0
-  eh            | 480.0    | 1900.0
-  ee            | 320.0    | 2300.0
-  oh            | 480.0    | 850.0
-  oo            | 340.0    | 750.0
+table Vowel | low: F64 | high: F64 {
+  ah        | 750.0    | 1200.0
+  eh        | 480.0    | 1900.0
+  ee        | 320.0    | 2300.0
+  oh        | 480.0    | 850.0
+  oo        | 340.0    | 750.0
 }
 
-pub fn Vowel.spoken(self) -> Timbre {
+fn Vowel.spoken(self) -> Timbre {
   Timbre {
     formants: [
+      Formant { hertz: 180.0, width: 120.0, gain: 0.2 },  // The chest.
       Formant { hertz: @low, width: 110.0, gain: 1.0 },
       Formant { hertz: @high, width: 140.0, gain: 0.7 },
       Formant { hertz: 2750.0, width: 200.0, gain: 0.3 },
@@ -90,4 +91,37 @@ pub fn mutter(edit out: [F64], position: Int) {
 
   sound.echo(edit out)
   sound.finish(edit out, 0.2, 0.055)
+}
+
+// How many semitones from the tune each pair of singers is. One of a pair is always a little sharp,
+// and the other just as flat.
+const choir = [
+  (0.0, 0.06),
+  (-12.0, 0.09),
+  (-12.0, 0.2),
+  (-12.0, 0.14),
+  (-24.0, 0.08),
+  (-24.0, 0.17),
+]
+
+const refrain_vowels: List<Vowel> = [:ah, :oh, :ah, :eh, :oh, :ah, :ee]
+
+// The whole street sings, each in a dependable key of their own, and the errors cancel.
+pub fn sing(edit out: [F64], refrain: [Tone]) {
+  var rng = random.new(0)
+  for (octave, error) in choir {
+    for detuning in [error, -error] {
+      vibrato_hertz = 4.5 + 2.0 * rng.float()
+      for i, note in refrain {
+        vowel = refrain_vowels[i % refrain_vowels.size]
+        timbre = Timbre { ..vowel.spoken(), attack: 0.07, release: 0.12, vibrato_hertz }
+        tone.play(edit out, timbre, Tone {
+          ..note,
+          start: note.start + 0.04 * rng.float(),
+          pitch: note.pitch + octave + detuning,
+          level: 0.42 * note.level,
+        })
+      }
+    }
+  }
 }

@@ -1,4 +1,4 @@
-import ./ear { between, expect_clean, pitch_of, silence, strength, volume }
+import ./ear { between, cents_off, expect_clean, pitch_of, silence, strength, volume }
 import ./neighbors { Neighbor }
 
 pub fn spoken_by(voice: Voice) -> List<F64> {
@@ -46,4 +46,10 @@ test "a crowd mutters all through a jam, on no one note" (position: u8) {
 
   expect strength(out, F64(pitch_of(out, 45, 72))) < 0.5 * volume(out)
   expect_clean(out)
+}
+
+test "the street's errors cancel" {
+  var out = silence(4.2)
+  sing(edit out, [Tone { start: 0.0, seconds: 4.0, pitch: 74.0, level: 1.0 }])
+  expect cents_off(out, each(50, 62, 74)).abs() < 5.0
 }
