@@ -21,8 +21,9 @@ fn render(cue: Cue, position: Int) -> List<F64> {
   out
 }
 
+// The cues are made side by side, on all cores.
 pub fn make(heard: [Cue]) -> List<F64> uses nothing {
-  var samples = List<F64>()
-  for position, cue in heard { samples.extend(render(cue, position)) }
-  samples
+  var sounds = List.filled(heard.size, List<F64>())
+  sounds.parallel_each((position, edit samples) => { samples = render(heard[position], position) })
+  sounds.flat_map(samples => samples)
 }

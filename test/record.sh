@@ -23,3 +23,8 @@ stops_at_end sleeve.txt night.wav
 
 # A device can't be replaced, so it may have everything.
 "$PROGRAM" --seed 96 --out /dev/null --record /dev/null
+
+# This is the longest of the first 6,000 nights.
+"$PROGRAM" --seed 3940 --sleeve > sleeve.txt
+timeout 5 "$PROGRAM" --seed 3940 --record night.wav > /dev/null
+stops_at_end sleeve.txt night.wav
