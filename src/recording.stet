@@ -2,10 +2,13 @@
 import ./band
 import ./cues { Cue }
 import ./noises
+import ./running_order { length_of, samples_in }
 import ./sound { half_second, rate }
 import ./voices
 
 fn render(cue: Cue, position: Int) -> List<F64> {
+  claim result.size == length_of(cue)
+
   var out = List.filled(cue.half_seconds() * half_second, 0.0)
   match cue {
     :serenade(played, _) => band.play_serenade(edit out, played)
@@ -21,9 +24,34 @@ fn render(cue: Cue, position: Int) -> List<F64> {
   out
 }
 
+fn end_to_end(heard: [Cue], sounds: [List<F64>]) -> List<F64> {
+  proved require sounds.size == heard.size
+  proved require every i, cue in heard { sounds[i].size == length_of(cue) }
+
+  // Each sound starts at the very sample that its cue does, and nothing comes after the last.
+  claim result.size == samples_in(heard)
+  claim every i, made in sounds { is_at(result, samples_in(heard[..i]), made) }
+
+  var samples = List<F64>()
+  for done, made in sounds {
+    invariant samples.size == samples_in(heard[..done])
+    invariant every i in 0..done { is_at(samples, samples_in(heard[..i]), sounds[i]) }
+
+    samples.extend(made)
+  }
+
+  samples
+}
+
+spec fn is_at(samples: [F64], start: Int, made: [F64]) -> Bool {
+  0 <= start <= samples.size - made.size and identical(samples[start..start + made.size], made)
+}
+
 // The cues are made side by side, on all cores.
 pub fn make(heard: [Cue]) -> List<F64> uses nothing {
+  claim result.size == samples_in(heard)
+
   var sounds = List.filled(heard.size, List<F64>())
-  sounds.parallel_each((position, edit samples) => { samples = render(heard[position], position) })
-  sounds.flat_map(samples => samples)
+  sounds.parallel_each((position, edit made) => { made = render(heard[position], position) })
+  end_to_end(heard, sounds)
 }

@@ -2,6 +2,8 @@
 import ./sound { rate }
 
 pub fn encode(samples: [F64]) -> List<u8> {
+  claim result.size == 44 + 2 * samples.size
+
   var file = List<u8>()
   file.extend("RIFF")
   file.put_le32(u32(36 + 2 * samples.size))
