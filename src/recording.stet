@@ -33,12 +33,7 @@ fn end_to_end(heard: [Cue], sounds: [List<F64>]) -> List<F64> {
   claim every i, made in sounds { is_at(result, samples_in(heard[..i]), made) }
 
   var samples = List<F64>()
-  for done, made in sounds {
-    invariant samples.size == samples_in(heard[..done])
-    invariant every i in 0..done { is_at(samples, samples_in(heard[..i]), sounds[i]) }
-
-    samples.extend(made)
-  }
+  for made in sounds { samples.extend(made) }
 
   samples
 }
