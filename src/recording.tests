@@ -1,4 +1,7 @@
-import ./ear { between, strokes }
+import ./ear { between, silence, strokes }
+import ./night
+import ./serenade
+import ./story { Story }
 
 test "each cue takes its own stretch of the recording, to the sample" {
   samples = make([:block(5), :bells, :block(5)])
@@ -10,4 +13,16 @@ test "each cue takes its own stretch of the recording, to the sample" {
 test "the voices take a second each, in turn" {
   speakers: List<cues.Voice> = [:neighbor(:ulloa), :low_g, :neighbor(:chonita), :neighbor(:petra)]
   expect make([:directions(speakers)]) == speakers.flat_map(voices.spoken_by)
+}
+
+test "each song, block and jam is played as it was cued" {
+  played = serenade.Performance { song: serenade.repertoire[1], touch: :in_g }
+  tale = Story(1)
+  jam = night.Jam { alley: tale.town.alleys[0], heads: 12, woken: [] }
+  var muttering = silence(2.0), finale = silence(32.0)
+  voices.mutter(edit muttering, 1)
+  band.play_clients_song(edit finale, tale.commission.song.tune)
+
+  samples = make([:serenade(played, :petra), :jam(jam), :block(30), :clients_song(tale.commission)])
+  expect samples == band.heard(played) + muttering + noises.stride(30, 2) + finale
 }
