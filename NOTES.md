@@ -45,7 +45,11 @@ None.
 - The bells follow the serenade (all 22 minutes of it), directions, block or jam during which
   midnight strikes, or which ends just then. A jam is heard before its alley's block.
 - On the sleeve, blocks in a row share a line, and a walk of no blocks has none.
-- Every title has its own tune, and each habit its own phrase, the same on every night.
+- Every title has its own tune, and each habit its own phrase, the same on every night. A tune has
+  its own key too, and is moved to G when the chronicle says so.
+- A block is one stride. Its slippers are those of everyone who was in the street when it began.
+- A `--record` that's a hard link to the text's or the map's file counts as naming it. A pipe or a
+  device may be given the recording as well as the text or the map.
 - The text is written first, then the map, then the recording, and the first failure ends the run.
   So may a pipe that closes early.
 - `--out`, `--map` and `--record` replace files that exist. But if `--map` names the file that the
