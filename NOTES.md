@@ -1,7 +1,9 @@
 # Notes
 
 ## Open questions
-None.
+- With `--start`, the ticket has the clock simply run later, but on many nights that would put the
+  song after dawn. Rule 1 is kept: on those nights the guitarrón player steps in while there's still
+  time, so the last wrong balconies of the ten o'clock night may be left out. Is that what's wanted?
 
 ## Rules that must always hold
 1. The song reaches the right ears by dawn.
@@ -11,7 +13,7 @@ None.
    later set, always in the same way.
 4. Anyone who joins stays accounted for: nobody vanishes, and nobody is counted twice.
 5. The band walks along real streets, a block at a time, and never leaves town.
-6. The same seed tells the same night, and gives the same recording, byte for byte.
+6. The same seed and start tell the same night, and give the same recording, byte for byte.
 7. Whatever the chronicle or the map says happened, did happen: each figure, and each remark. The
    narrator's opinions aren't facts.
 8. The recording, the sleeve and the chronicle tell the same night. Every song, voice, block and jam
@@ -20,12 +22,18 @@ None.
 9. The client's song is heard once, and last, at the right balcony.
 10. Whatever the chronicle says of a serenade that can be heard is true of its track.
 11. The band is in tune, and is louder than the feet. Nothing clips or clicks.
+12. A later start never changes a seed's town, or who lives where.
+13. `--start 10:00` gives the same chronicle, map, sleeve and recording as no `--start`, byte for byte.
 
 ## Other rules
-- The band sets out at ten, and dawn is at six. A wrong serenade takes 22 minutes, each helper's turn
-  2, a block 2, a jam 7 more, and the client's song 5.
-- A seed skips towns whose night would end before three, or would go back to a balcony more than
-  once. It also fixes the kind of ending: the guitarrón player steps in on about half of all nights.
+- The band sets out at ten, or at `--start`, from 10:00 to 11:59. Either way midnight is at twelve
+  and dawn is at six. A wrong serenade takes 22 minutes, each helper's turn 2, a block 2, a jam 7
+  more, and the client's song 5.
+- A seed skips towns whose night, begun at ten, would end before three, or would go back to a balcony
+  more than once. It also fixes that night's kind of ending: the guitarrón player steps in on about
+  half of them. A later start is played out afresh in the same town, and is held to none of this. If
+  it's spared some jams, it may even have time for a balcony more.
+- If midnight strikes on the way to the first balcony, or on reaching it, the napkin's chapter tells it.
 - The first wrong balcony is always at the north end of the right avenue, by the leader's habit.
 - At the edge of town the band turns about and walks the blocks that are left. A negative number of
   blocks is walked backward, and a turn is taken from whichever way the band is facing.
