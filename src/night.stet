@@ -6,11 +6,14 @@ import ./rules
 import ./streets { Corner, Stride, Walk }
 import ./town { Alley, Town }
 
-// Times are minutes after the band sets out, at ten in the evening.
+// Times are minutes after ten in the evening.
 pub const midnight = 2 * 60
 pub const dawn = 8 * 60
 pub const last_song_minutes = 5
 const last_call = dawn - last_song_minutes
+
+// When the band sets out from the cantina.
+pub type Start = Int where 0 <= it < midnight
 
 pub const serenade_minutes = 22  // This covers the song, the tears and the search for slippers.
 const amendment_minutes = 2
@@ -51,6 +54,7 @@ pub data Visit {
 }
 
 pub type Night {
+  pub readonly start: Start = 0,
   pub readonly corner: Corner,
   pub readonly clock: Int = 0,
   pub readonly crowd: Procession = Procession(),
@@ -61,7 +65,7 @@ pub type Night {
 
 // Whether the night so far is one unbroken walk, with every turn of it accounted for.
 pub spec fn Night.keeps_the_rules(self, town: Town) -> Bool {
-  rules.is_night(town, @opening, @visits, @corner, @clock)
+  rules.is_night(town, @start, @opening, @visits, @corner, @clock)
     and @crowd.helpers == rules.serenaded(@visits)
 }
 
@@ -93,13 +97,14 @@ pub spec fn Night.has_sweetheart_if_heard(self, town: Town) -> Bool {
 }
 
 // All that's left on the napkin is the avenue, and the leader always takes it from the top.
-fn Night.new(town: Town) -> Night {
-  claim result.clock <= town_span * slowest_block and result.crowd.helpers.is_empty()
+fn Night.new(town: Town, start: Start) -> Night {
+  claim result.start == start
+  claim result.clock <= start + town_span * slowest_block and result.crowd.helpers.is_empty()
   claim result.keeps_the_rules(town) and result.has_everyone()
   claim result.has_sweetheart_if_heard(town)
 
   cantina = town.site_of(:cantina)
-  var night = Night { corner: cantina }
+  var night = Night { start, corner: cantina, clock: start }
   top = Corner { column: town.address.column, row: 0 }
   steps = night.march(town, streets.shortest_walk(cantina, top))
   night.opening = steps
@@ -213,7 +218,7 @@ type Bassist = keeps_quiet | speaks_up
 
 // Serenades the wrong balcony that the band is under, and follows the directions that it yields.
 fn Night.after_visit(self, town: Town, bassist: Bassist) -> Night {
-  claim result.clock > @clock
+  claim result.start == @start and result.clock > @clock
   claim result.visits.size == @visits.size + 1 and result.visits.starts_with(@visits)
   claim (result.visits[@visits.size].planted is none) == (bassist is :keeps_quiet)
   claim if @keeps_the_rules(town) { result.keeps_the_rules(town) }
@@ -303,7 +308,8 @@ spec fn Night.arrives_unaided(self, town: Town) -> Bool {
 
 // The band blunders on until it has the luck to arrive. If that luck wouldn't come in time, the
 // guitarrón player speaks up, at the last balcony from which he can still get it there.
-pub fn play(town: Town) -> Night {
+pub fn play(town: Town, start: Start = 0) -> Night {
+  claim result.start == start
   claim result.corner == town.address and rules.is_in_time(result.clock)
   claim result.keeps_the_rules(town) and result.has_everyone()
   claim result.has_sweetheart_if_heard(town)
@@ -312,21 +318,23 @@ pub fn play(town: Town) -> Night {
   claim every i in 0..result.visits.size - 1 { result.visits[i].planted is none }
 
   // And he does so just when the song would otherwise be late.
-  claim result.visits.all(visit => visit.planted is none) == Night(town).arrives_unaided(town)
+  claim result.visits.all(visit => visit.planted is none)
+    == Night(town, start).arrives_unaided(town)
   claim terminates
 
-  var night = Night(town)
+  var night = Night(town, start)
   var rescued = night.after_visit(town, :speaks_up)
   loop {
     // There's always an ending in hand that gets there in time.
     invariant rescued.corner == town.address and rescued.clock <= last_call
+    invariant night.start == start and rescued.start == start
     invariant night.keeps_the_rules(town) and rescued.keeps_the_rules(town)
     invariant night.has_everyone() and rescued.has_everyone()
     invariant night.has_sweetheart_if_heard(town) and rescued.has_sweetheart_if_heard(town)
     invariant every visit in night.visits { visit.planted is none }
     invariant rescued.visits.any(visit => visit.planted is not none)
     invariant night.corner != town.address and night.clock <= last_call
-    invariant night.arrives_unaided(town) == Night(town).arrives_unaided(town)
+    invariant night.arrives_unaided(town) == Night(town, start).arrives_unaided(town)
     decreases last_call - night.clock
 
     night = night.after_visit(town, :keeps_quiet)

@@ -38,10 +38,13 @@ test "the start of a longer night, worked by hand" {
   expect third.corner == corner(1, 2)
 }
 
-test "the night is one unbroken walk from the cantina to the right balcony" (seed: Int) {
+test "the night is one unbroken walk from the cantina to the right balcony" (
+  seed: Int,
+  start: Start,
+) {
   place = invented(seed)
-  night = play(place)
-  var here = place.site_of(:cantina), minute = 0
+  night = play(place, start)
+  var here = place.site_of(:cantina), minute: Int = start
   for step in night.all_steps() {
     expect step.stride.from == here and here.blocks_to(step.stride.to) == 1
     expect step.minute > minute
@@ -52,10 +55,13 @@ test "the night is one unbroken walk from the cantina to the right balcony" (see
   expect here == place.address and minute == night.clock and minute <= 475
 }
 
-test "everyone serenaded amends every later set of directions, by their habit" (seed: Int) {
+test "everyone serenaded amends every later set of directions, by their habit" (
+  seed: Int,
+  start: Start,
+) {
   place = invented(seed)
   var serenaded = List<Neighbor>()
-  for visit in play(place).visits {
+  for visit in play(place, start).visits {
     expect visit.neighbor == place.neighbor_at(visit.corner)
     expect visit.meant.follow(visit.corner, place.site_of(visit.meant.from)).end == place.address
     expect visit.said == visit.neighbor.habit.amend(visit.meant)
@@ -72,8 +78,11 @@ test "everyone serenaded amends every later set of directions, by their habit" (
   }
 }
 
-test "the guitarrón player speaks only at the last balcony, and only late" (seed: Int) {
-  visits = play(invented(seed)).visits
+test "the guitarrón player speaks only at the last balcony, and only late" (
+  seed: Int,
+  start: Start,
+) {
+  visits = play(invented(seed), start).visits
   for i, visit in visits {
     if visit.planted is not none {
       expect i == visits.size - 1 and visit.arrived > 4 * 60 and visit.followed == visit.meant
@@ -81,12 +90,12 @@ test "the guitarrón player speaks only at the last balcony, and only late" (see
   }
 }
 
-test "he speaks only if one more wrong turn would have lost the night" (seed: Int) {
+test "he speaks only if one more wrong turn would have lost the night" (seed: Int, start: Start) {
   place = invented(seed)
-  night = play(place)
+  night = play(place, start)
   if night.ending() is not :steered { return }
 
-  var unaided = Night(place)
+  var unaided = Night(place, start)
   for _ in night.visits { unaided = unaided.after_visit(place, :keeps_quiet) }
   if unaided.corner != place.address { unaided = unaided.after_visit(place, :speaks_up) }
   expect unaided.clock > 475
@@ -95,7 +104,7 @@ test "he speaks only if one more wrong turn would have lost the night" (seed: In
 test "on night 566 the helpers' own way would have arrived, but too late" {
   place = copy Story(566).town
   night = play(place)
-  var unaided = Night(place)
+  var unaided = Night(place, 0)
   for _ in night.visits { unaided = unaided.after_visit(place, :keeps_quiet) }
   expect night.ending() == :steered and unaided.corner == place.address and unaided.clock > 475
 }
@@ -103,6 +112,35 @@ test "on night 566 the helpers' own way would have arrived, but too late" {
 test "he keeps quiet if luck gets there in time, where the right directions would be too slow" {
   night = play(invented(9805))
   expect night.ending() == :stumbled and night.clock == 466
+}
+
+fn Night.balconies(self) -> List<(Corner, Int)> {
+  @visits.map(visit => (visit.corner, visit.arrived - @start))
+}
+
+test "with the sweetheart in bed, a later start only moves the clock, until dawn cuts it short" (
+  seed: Int,
+  start: Start,
+) {
+  place = invented(seed)
+  (early, late) = (play(place), play(place, start))
+  if early.crowd.has(:sweetheart) or late.crowd.has(:sweetheart) { return }
+
+  expect early.balconies().starts_with(late.balconies())
+  if early.clock + start <= 475 {
+    expect late.all_steps()
+      == early.all_steps().map(step => Step { ..step, minute: step.minute + start })
+    expect late.ending() == early.ending()
+  } else {
+    expect late.ending() == :steered and late.clock <= 475
+  }
+}
+
+test "night 14 ends on the stroke of dawn, so a minute more at the table costs it a balcony" {
+  place = copy Story(14).town
+  (early, late) = (play(place), play(place, 1))
+  expect early.clock == 475 and late.clock <= 475
+  expect late.ending() == :steered and late.visits.size == early.visits.size - 1
 }
 
 test "an alley lets eleven through, and jams on twelve" {
@@ -135,8 +173,8 @@ test "the sweetheart comes down at midnight if the band is within two blocks" {
   expect night.crowd.has(:sweetheart) == (blocks <= 2)
 }
 
-test "the procession is exactly those who were woken, in order" (seed: Int) {
-  night = play(invented(seed))
+test "the procession is exactly those who were woken, in order" (seed: Int, start: Start) {
+  night = play(invented(seed), start)
   var woken = List<Neighbor>()
   for visit in night.visits {
     expect (visit.found == :in_bed) == not woken.has(visit.neighbor)

@@ -119,10 +119,11 @@ spec fn distance(one: Corner, other: Corner) -> Int {
 spec fn site(town: Town, landmark: Landmark) -> Corner? { town.landmarks.get(Int(landmark)) }
 
 // Whether this is all that has happened, by the time that the band is at `corner` at `clock`. Each
-// walk begins where the last one ended, and the first goes from the cantina to the top of the
-// avenue.
+// walk begins where the last one ended, and the first leaves the cantina at `start` for the top of
+// the avenue.
 pub spec fn is_night(
   town: Town,
+  start: Int,
   opening: [Step],
   visits: [Visit],
   corner: Corner,
@@ -132,11 +133,11 @@ pub spec fn is_night(
     cantina = site(town, :cantina) else return false
     return corner.column == town.address.column
       and corner.row == 0
-      and is_walk(opening, cantina, 0, corner, clock)
+      and is_walk(opening, cantina, start, corner, clock)
   }
 
   earlier = visits[..visits.size - 1]
-  is_night(town, opening, earlier, last.corner, last.arrived)
+  is_night(town, start, opening, earlier, last.corner, last.arrived)
     and is_conference(town, serenaded(earlier), last)
     and is_departure(town, last, corner, clock)
 }
@@ -190,13 +191,20 @@ pub spec fn is_departure(town: Town, visit: Visit, end: Corner, clock: Int) -> B
 }
 
 // The band never leaps: laid end to end, the night's steps go from the cantina to where it stands.
-pub proof fn is_unbroken(town: Town, opening: [Step], visits: [Visit], corner: Corner, clock: Int) {
-  require is_night(town, opening, visits, corner, clock)
+pub proof fn is_unbroken(
+  town: Town,
+  start: Int,
+  opening: [Step],
+  visits: [Visit],
+  corner: Corner,
+  clock: Int,
+) {
+  require is_night(town, start, opening, visits, corner, clock)
   claim site(town, :cantina) is some(cantina)
     and joins_up(opening + visits.flat_map(visit => visit.steps), cantina, corner)
 
   if visits.last() is some(last) {
-    is_unbroken(town, opening, visits[..visits.size - 1], last.corner, last.arrived)
+    is_unbroken(town, start, opening, visits[..visits.size - 1], last.corner, last.arrived)
   }
 }
 
@@ -216,12 +224,13 @@ proof fn walk_joins_up(steps: [Step], from: Corner, departed: Int, to: Corner, a
 // No helper is ever passed over: whoever has been sung to amends everyone else's later directions.
 pub proof fn nobody_is_skipped(
   town: Town,
+  start: Int,
   opening: [Step],
   visits: [Visit],
   corner: Corner,
   clock: Int,
 ) {
-  require is_night(town, opening, visits, corner, clock)
+  require is_night(town, start, opening, visits, corner, clock)
   claim every j, visit in visits {
     every earlier in visits[..j] {
       earlier.neighbor == visit.neighbor
@@ -230,6 +239,6 @@ pub proof fn nobody_is_skipped(
   }
 
   if visits.last() is some(last) {
-    nobody_is_skipped(town, opening, visits[..visits.size - 1], last.corner, last.arrived)
+    nobody_is_skipped(town, start, opening, visits[..visits.size - 1], last.corner, last.arrived)
   }
 }
