@@ -1,4 +1,5 @@
 // Checks the figures that a chronicle prints against a replay of its night.
+import ./night { Start }
 import ./prose { counted, number, time }
 import ./reader { Heard, Quirk, place_of, sign_of, ways }
 import ./replay { Replay, Stop, on_one_line }
@@ -51,19 +52,20 @@ pub fn meant_at(stop: Stop) -> Heard {
 
 test "what was meant is a shortest way from the nearest landmark, and a habit spoiled it" (
   seed: Int,
+  start: Start,
 ) {
-  Replay { atlas, stops, .. } = Replay(seed)
+  Replay { atlas, stops, .. } = Replay(seed, start)
   for stop in stops {
     meant = meant_at(stop)
-    start = atlas.mark(meant.sign)
+    landmark = atlas.mark(meant.sign)
     expect atlas.destination(meant) == atlas.mark("*")
     expect meant.first > 0 and meant.second > 0
-    expect meant.first + meant.second == start.blocks_to(atlas.mark("*"))
+    expect meant.first + meant.second == landmark.blocks_to(atlas.mark("*"))
     if stop.quirk is :bakery {
       expect meant.sign == "D"
     } else {
       distances = ["C", "+", "B", "D"].map(sign => stop.home.blocks_to(atlas.mark(sign)))
-      expect stop.home.blocks_to(start) == distances.min()
+      expect stop.home.blocks_to(landmark) == distances.min()
     }
 
     var spoiled = copy meant
@@ -72,8 +74,8 @@ test "what was meant is a shortest way from the nearest landmark, and a habit sp
   }
 }
 
-test "each ledger shows who changed what, in order, and nothing else" (seed: Int) {
-  for stop in Replay(seed).stops {
+test "each ledger shows who changed what, in order, and nothing else" (seed: Int, start: Start) {
+  for stop in Replay(seed, start).stops {
     meant = meant_at(stop)
     var rows: List<Text> = [
       whole_row("What was meant", meant),
@@ -87,8 +89,12 @@ test "each ledger shows who changed what, in order, and nothing else" (seed: Int
   }
 }
 
-test "each heading gives the time and the corner that the walking leads to" (seed: Int) {
-  night = Replay(seed)
+test "each heading gives the time and the corner that the walking leads to" (
+  seed: Int,
+  start: Start,
+) {
+  night = Replay(seed, start)
+  expect night.chapters[1].lines()[1] == "{time(start)}, at the cantina"
   for i, stop in night.stops {
     expect stop.chapter.lines()[0] == "WRONG BALCONY NUMBER {number(i + 1).upper_ascii()}"
     expect stop.chapter.lines()[1] == "{time(stop.arrived)}, at {night.atlas.name(stop.home)}"
@@ -105,8 +111,11 @@ test "each heading gives the time and the corner that the walking leads to" (see
     == "{time(night.clock)}, at {night.atlas.name(night.here)}"
 }
 
-test "the roll says when and why everyone came down, and how many they were" (seed: Int) {
-  night = Replay(seed)
+test "the roll says when and why everyone came down, and how many they were" (
+  seed: Int,
+  start: Start,
+) {
+  night = Replay(seed, start)
   rows = night.chapters[night.chapters.size - 1].lines()
     .filter(line => line.starts_with("  "))
     .map(on_one_line)
@@ -117,8 +126,8 @@ test "the roll says when and why everyone came down, and how many they were" (se
   }
 }
 
-test "the opening and the farewell count the blocks that were walked" (seed: Int) {
-  night = Replay(seed)
+test "the opening and the farewell count the blocks that were walked" (seed: Int, start: Start) {
+  night = Replay(seed, start)
   walked = night.opening.size + night.stops.sum(stop => stop.paces().size)
   direct = night.atlas.mark("C").blocks_to(night.atlas.mark("*"))
   expect on_one_line(night.chapters[1])

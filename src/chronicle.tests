@@ -1,17 +1,18 @@
 import unicode
 import ./ledger
 import ./neighbors
+import ./night { Start }
 import ./portraits
 
-test "every line fits the page, with no stray spaces" (seed: Int) {
-  for line in write(Story(seed)).lines() {
+test "every line fits the page, with no stray spaces" (seed: Int, start: Start) {
+  for line in write(Story(seed).starting_at(start)).lines() {
     expect unicode.display_width(line) <= prose.page_width
     expect line == line.trim_end()
   }
 }
 
-test "the napkin keeps the right avenue" (seed: Int) {
-  tale = Story(seed)
+test "the napkin keeps the right avenue" (seed: Int, start: Start) {
+  tale = Story(seed).starting_at(start)
   avenue = tale.town.avenues[tale.town.address.column]
   expect write(tale).contains("Avenida {avenue}, at the corner of ~")
 }
@@ -21,8 +22,11 @@ fn chapters(tale: Story) -> List<Text> { write(tale).split_text("\n\n\n").map(pa
 
 fn on_one_line(text: Str) -> Text { text.words().list().join(" ") }
 
-test "each wrong balcony has its tears and its habit, and no song is played twice" (seed: Int) {
-  tale = Story(seed)
+test "each wrong balcony has its tears and its habit, and no song is played twice" (
+  seed: Int,
+  start: Start,
+) {
+  tale = Story(seed).starting_at(start)
   parts = chapters(tale)
   var songs = Set<Text>()
   for index, visit in tale.night.visits {
@@ -41,8 +45,11 @@ test "each wrong balcony has its tears and its habit, and no song is played twic
   }
 }
 
-test "each resident gives directions aloud, and comes down with their household" (seed: Int) {
-  tale = Story(seed)
+test "each resident gives directions aloud, and comes down with their household" (
+  seed: Int,
+  start: Start,
+) {
+  tale = Story(seed).starting_at(start)
   parts = chapters(tale)
   for index, visit in tale.night.visits {
     chapter = on_one_line(parts[index + 2])
@@ -58,8 +65,8 @@ test "each resident gives directions aloud, and comes down with their household"
   }
 }
 
-test "everyone who's woken by a jam is seen to join, on that walk" (seed: Int) {
-  tale = Story(seed)
+test "everyone who's woken by a jam is seen to join, on that walk" (seed: Int, start: Start) {
+  tale = Story(seed).starting_at(start)
   parts = chapters(tale)
   for index, visit in tale.night.visits {
     chapter = on_one_line(parts[index + 2]).lower_ascii()
@@ -74,15 +81,16 @@ test "everyone who's woken by a jam is seen to join, on that walk" (seed: Int) {
 
 test "midnight strikes once, and the trumpet changes hands only if the sweetheart came" (
   seed: Int,
+  start: Start,
 ) {
-  tale = Story(seed)
+  tale = Story(seed).starting_at(start)
   text = on_one_line(write(tale))
   expect text.count("The church struck midnight") == 1
   expect text.contains("I handed over the spare trumpet") == tale.night.crowd.has(:sweetheart)
 }
 
-test "the client's song is sung once, at the right balcony" (seed: Int) {
-  tale = Story(seed)
+test "the client's song is sung once, at the right balcony" (seed: Int, start: Start) {
+  tale = Story(seed).starting_at(start)
   parts = chapters(tale)
   last_scene = parts[parts.size - 2]
   expect last_scene.lines()[1].ends_with(tale.town.corner_name(tale.town.address))
@@ -93,8 +101,8 @@ test "the client's song is sung once, at the right balcony" (seed: Int) {
   expect last_scene.contains("\"Yes?\" said the person") == tale.night.crowd.has(:sweetheart)
 }
 
-test "the roll names everyone once, and adds up" (seed: Int) {
-  tale = Story(seed)
+test "the roll names everyone once, and adds up" (seed: Int, start: Start) {
+  tale = Story(seed).starting_at(start)
   parts = chapters(tale)
   rows = parts[parts.size - 1].lines().filter(line => line.starts_with("  "))
   story_so_far = on_one_line(parts[..parts.size - 1].join(" "))
@@ -109,8 +117,8 @@ test "the roll names everyone once, and adds up" (seed: Int) {
   expect heads[..heads.size - 1].sum() == heads[heads.size - 1]
 }
 
-test "each performance is the one that its chapter tells of" (seed: Int) {
-  tale = Story(seed)
+test "each performance is the one that its chapter tells of" (seed: Int, start: Start) {
+  tale = Story(seed).starting_at(start)
   parts = chapters(tale)
   performances = compose(tale).performances
   expect performances.size == tale.night.visits.size

@@ -1,9 +1,10 @@
 // Holds the cues against a replay of the night from its text, a minute at a time.
 import ./chronicle
+import ./night { Start }
 import ./replay { Pace, Replay, Stop }
 
-pub fn of_seed(seed: Int) -> List<Cue> {
-  tale = Story(seed)
+pub fn of_seed(seed: Int, start: Start = 0) -> List<Cue> {
+  tale = Story(seed).starting_at(start)
   of_night(tale, chronicle.compose(tale).performances)
 }
 
@@ -20,7 +21,7 @@ fn describe(cue: Cue) -> Text {
   }
 }
 
-data Listener { heard: List<Text> = [], clock: Int = 0 }
+data Listener { heard: List<Text> = [], clock: Int }
 
 fn Listener.hear(edit self, what: Str, minutes: Int) {
   @heard.push(what)
@@ -50,9 +51,9 @@ fn Listener.attend(edit self, stop: Stop) {
   @hear((speakers + stop.amendments.map(turn => turn.who)).join(", "), 2 * stop.amendments.size)
 }
 
-fn check_cues(seed: Int) {
-  night = Replay(seed)
-  var listener = Listener {}
+fn check_cues(seed: Int, start: Start = 0) {
+  night = Replay(seed, start)
+  var listener = Listener { clock: start }
   listener.follow(night, night.opening)
   for stop in night.stops {
     listener.attend(stop)
@@ -61,13 +62,14 @@ fn check_cues(seed: Int) {
 
   song = title_in(night.chapters[night.chapters.size - 2])
   listener.hear("{song} to {night.tale.commission.sweetheart.name}", 5)
-  expect of_seed(seed).map(describe) == listener.heard
+  expect of_seed(seed, start).map(describe) == listener.heard
 }
 
 test "every song, voice, block and jam is cued once and in order, and so are the bells" (
   seed: Int,
+  start: Start,
 ) {
-  check_cues(seed)
+  check_cues(seed, start)
 }
 
 test "the bells can follow a serenade, a block, a jam or directions" {

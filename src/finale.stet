@@ -68,10 +68,11 @@ fn proof_of_address(edit pen: Pen) -> Text {
 
 fn write_waking(edit pen: Pen, tale: Story) {
   beloved = tale.commission.sweetheart
-  over = if tale.night.clock % 60 == 0 { "" } else { "over " }
+  minutes_out = tale.night.clock - tale.night.start
+  over = if minutes_out % 60 == 0 { "" } else { "over " }
   pen.paragraph("""
     {capitalized(number(tale.night.crowd.heads() - musician_count))} people in slippers fell silent
-    without being asked. We had been on our feet for {over}{counted(tale.night.clock / 60, "hour")},
+    without being asked. We had been on our feet for {over}{counted(minutes_out / 60, "hour")},
     and there was not a button undone among us. Don Refugio lifted his bow, and we played the song
     that we had carried all night without spilling. At the second line a lamp was lit. At the third
     there was somebody at the rail, with {tale.commission.mark}, and it was {beloved.name}.
@@ -171,7 +172,7 @@ fn roll(tale: Story) -> Text {
   crowd = tale.night.crowd
   var lines: List<Text> = [
     roll_line("since", "who", "why", "with", "heads"),
-    roll_line(time(0), "The band", "paid", "our dignity", "{musician_count}"),
+    roll_line(time(tale.night.start), "The band", "paid", "our dignity", "{musician_count}"),
   ]
 
   lines += crowd.members.map(member => member_line(tale, member))

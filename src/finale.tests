@@ -1,5 +1,6 @@
 // Holds what the ending says against a replay of the night.
 import ./audit { meant_at }
+import ./night { Start }
 import ./replay { Replay, on_one_line }
 
 fn last_scene(night: Replay) -> Text { on_one_line(night.chapters[night.chapters.size - 2]) }
@@ -33,9 +34,10 @@ fn check_figures(night: Replay) {
   expect scene.contains("an empty bed") == night.has_sweetheart()
   if night.has_sweetheart() { return }
 
-  over = if night.clock % 60 == 0 { "" } else { "over " }
+  minutes = night.clock - night.start
+  over = if minutes % 60 == 0 { "" } else { "over " }
   expect scene.contains("{capitalized(number(night.heads() - 5))} people in slippers")
-  expect scene.contains("on our feet for {over}{number(night.clock / 60)} hours")
+  expect scene.contains("on our feet for {over}{number(minutes / 60)} hours")
 }
 
 // Whether one paragraph of the story so far has all of these.
@@ -60,8 +62,11 @@ fn check_ending(night: Replay) {
   check_reconciliation(night)
 }
 
-test "the ending says how the band got there, and when, and who made peace" (seed: Int) {
-  check_ending(Replay(seed))
+test "the ending says how the band got there, and when, and who made peace" (
+  seed: Int,
+  start: Start,
+) {
+  check_ending(Replay(seed, start))
 }
 
 test "a night may end on the hour, on the last chord, or by good directions that nobody meant" {

@@ -32,6 +32,12 @@ pub fn write(edit pen: Pen, tale: Story, index: Int) {
   pen.paragraph(asides.join(" "))
 }
 
+// Tells of midnight, if it finds a late band still on its way to the first balcony.
+pub fn write_opening_bells(edit pen: Pen, tale: Story) {
+  step = tale.night.opening.first_where(each => each.minute >= midnight) else return
+  write_midnight(edit pen, tale, whereabouts(step))
+}
+
 fn setting_off(edit pen: Pen, visit: Visit) -> Text {
   heads = number(visit.heads)
   pen.pick("setting off", [

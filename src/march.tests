@@ -1,5 +1,6 @@
 // Boils the telling of each walk down to its facts, and compares those with a replay of the night.
 // The facts are picked out by names and numbers, so a new wording is checked like the rest.
+import ./night { Start }
 import ./reader { place_of, ways }
 import ./replay { Pace, Replay, Stop, on_one_line }
 
@@ -149,7 +150,18 @@ fn true_facts(night: Replay, stop: Stop) -> List<Text> {
   facts
 }
 
+// Nothing can happen on the way to the first balcony but midnight.
+fn check_opening(night: Replay) {
+  told = reader.after(on_one_line(night.chapters[1]), " to get there,")
+    .split_text(". ")
+    .filter_map(sentence => told_fact(night, sentence))
+  expect told == night.opening
+    .filter(pace => pace.minute is 120 | 121)
+    .flat_map(pace => midnight_facts(night, place_at_midnight(night, pace)))
+}
+
 fn check_walks(night: Replay) {
+  check_opening(night)
   for stop in night.stops {
     told = sentences_of_walk(stop).filter_map(sentence => told_fact(night, sentence))
     var facts = true_facts(night, stop)
@@ -169,12 +181,19 @@ fn check_walks(night: Replay) {
 
 test "each walk is told as it happened, with its distances, about-turns, jams and counts" (
   seed: Int,
+  start: Start,
 ) {
-  check_walks(Replay(seed))
+  check_walks(Replay(seed, start))
 }
 
 test "so are those of the first three hundred nights, where the rarer wordings turn up" {
   check_walks(Replay(each(0..300)))
+}
+
+test "midnight is told once, whether it's before, on or after reaching the first balcony" {
+  night = Replay(each(0..6), each(110..120))
+  check_walks(night)
+  expect on_one_line(night.chapters.join(" ")).count("The church struck midnight") == 1
 }
 
 test "on night 219 midnight doesn't strike at a corner that's only reached at 12:01" {

@@ -194,7 +194,7 @@ fn legend(tale: Story) -> List<Html> {
   gap = (bottom - top + 90) / (visits.size + 1)
   x = legend_left
   var parts = List<Html>(), y = top - 40
-  entry(edit parts, y, "{time(0)}  The napkin", "from the cantina to the top")
+  entry(edit parts, y, "{time(tale.night.start)}  The napkin", "from the cantina to the top")
   parts.push(badge(x, y, walk_color(0, visits.size + 1), "C"))
   for i, visit in visits {
     y += gap

@@ -1,4 +1,5 @@
 import ./audit
+import ./night { Start }
 import ./reader { Spot, after }
 import ./replay { Pace, Replay }
 
@@ -127,8 +128,11 @@ fn check_walk(drawing: Drawing, line: Element, paces: [Pace]) {
   }
 }
 
-test "every walk is drawn through just its own corners, and keeps to the streets" (seed: Int) {
-  night = Replay(seed)
+test "every walk is drawn through just its own corners, and keeps to the streets" (
+  seed: Int,
+  start: Start,
+) {
+  night = Replay(seed, start)
   drawing = Drawing(night)
   expect drawing.avenues.is_sorted() and drawing.calles.is_sorted()
 
@@ -138,8 +142,8 @@ test "every walk is drawn through just its own corners, and keeps to the streets
   for i, stop in night.stops { check_walk(drawing, lines[i + 1], stop.paces()) }
 }
 
-test "there's a wall on each side of every alley, and nowhere else" (seed: Int) {
-  night = Replay(seed)
+test "there's a wall on each side of every alley, and nowhere else" (seed: Int, start: Start) {
+  night = Replay(seed, start)
   drawing = Drawing(night)
   walls = drawing.all("rect").filter(rect => rect.get("fill") == "#a5714f")
   expect walls.size == 2 * night.atlas.alleys.size
@@ -154,8 +158,11 @@ test "there's a wall on each side of every alley, and nowhere else" (seed: Int) 
   }
 }
 
-test "each balcony has its number, and the color of the walk that leaves it" (seed: Int) {
-  night = Replay(seed)
+test "each balcony has its number, and the color of the walk that leaves it" (
+  seed: Int,
+  start: Start,
+) {
+  night = Replay(seed, start)
   drawing = Drawing(night)
   colors = drawing.walks().map(line => "{line.get("stroke")}")
   expect Set.of(colors).size == colors.size
@@ -171,8 +178,11 @@ test "each balcony has its number, and the color of the walk that leaves it" (se
   expect on_the_map.size == night.stops.size + 4
 }
 
-test "the landmarks and the heart are where the chronicle's map has them" (seed: Int) {
-  night = Replay(seed)
+test "the landmarks and the heart are where the chronicle's map has them" (
+  seed: Int,
+  start: Start,
+) {
+  night = Replay(seed, start)
   drawing = Drawing(night)
   for sign in ["C", "+", "B", "D"] {
     spot = night.atlas.mark(sign)
@@ -189,8 +199,8 @@ test "the landmarks and the heart are where the chronicle's map has them" (seed:
   expect hearts.filter_map(heart => drawing.spot_at(heart.center())) == [night.atlas.mark("*")]
 }
 
-test "the legend says when each balcony was reached, and whose it was" (seed: Int) {
-  night = Replay(seed)
+test "the legend says when each balcony was reached, and whose it was" (seed: Int, start: Start) {
+  night = Replay(seed, start)
   drawing = Drawing(night)
   colors = drawing.walks().map(line => "{line.get("stroke")}")
   badges = drawing.all("circle").filter(circle => drawing.spot_at(circle.center()) is none)
@@ -198,6 +208,7 @@ test "the legend says when each balcony was reached, and whose it was" (seed: In
 
   entries = drawing.all("text").filter(text => text.get("text-anchor") == "start").chunks(2).list()
   expect entries.size == night.stops.size + 2
+  expect entries[0][0].words() == "{time(start)}  The napkin"
   for i, stop in night.stops {
     [title, note] = entries[i + 1] else panic("half an entry")
     badge = badges[i + 1].center()
@@ -276,6 +287,6 @@ fn Drawing.spoiled_words(self) -> List<Text> {
   spoiled
 }
 
-test "every word on the map can be read" (seed: Int) {
-  expect Drawing(Replay(seed)).spoiled_words() == []
+test "every word on the map can be read" (seed: Int, start: Start) {
+  expect Drawing(Replay(seed, start)).spoiled_words() == []
 }

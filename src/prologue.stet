@@ -1,4 +1,5 @@
 // The title, the napkin, and all that a reader needs to know about the town.
+import ./march
 import ./night { alley_capacity }
 import ./prose { Pen, counted, number, time }
 import ./story { Story }
@@ -12,7 +13,7 @@ pub fn write(edit pen: Pen, tale: Story) {
     player of {tale.commission.band}, since nobody else was taking notes.
     """)
 
-  pen.heading("The napkin", "{time(0)}, at the cantina")
+  pen.heading("The napkin", "{time(tale.night.start)}, at the cantina")
   write_engagement(edit pen, tale)
   write_town(edit pen, tale)
   pen.paragraph("""
@@ -25,6 +26,8 @@ pub fn write(edit pen: Pen, tale: Story) {
     We took {counted(tale.night.opening.size, "block")} to get there, five musicians in silver
     buttons, with the whole night before us.
     """)
+
+  march.write_opening_bells(edit pen, tale)
 }
 
 fn write_engagement(edit pen: Pen, tale: Story) {

@@ -2,6 +2,7 @@
 // habit from the prose, listens to the directions, and says where the band will end up. It skips
 // the ledgers and the walks, which audit.tests checks, and shares no code with the simulation.
 import ./chronicle
+import ./night { Start }
 import ./story { Story }
 
 pub data Spot { x: Int, y: Int }
@@ -128,8 +129,8 @@ pub fn Atlas.destination(self, heard: Heard) -> Spot {
   spot
 }
 
-test "an attentive reader can foresee every balcony" (seed: Int) {
-  text = chronicle.write(Story(seed))
+test "an attentive reader can foresee every balcony" (seed: Int, start: Start) {
+  text = chronicle.write(Story(seed).starting_at(start))
   chapters = text.split_text("\n\n\n")
   atlas = read_map(chapters[1])
   napkin = after(chapters[1], "Avenida ").cut(',').0

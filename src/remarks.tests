@@ -3,6 +3,7 @@
 import ./audit { meant_at }
 import ./march
 import ./neighbors
+import ./night { Start }
 import ./prose { counted, number, time }
 import ./reader { Heard, ways }
 import ./replay { Replay, Stop, Turn, on_one_line }
@@ -159,7 +160,9 @@ fn judge(night: Replay) -> (Set<Remark>, List<Text>) {
 // Each of these once had a false remark.
 const known_nights: List<Int> = [5, 11, 18, 21, 39, 55, 117, 410, 504, 3831]
 
-test "no remark at a wrong balcony is false" (seed: Int) { expect judge(Replay(seed)).1 == [] }
+test "no remark at a wrong balcony is false" (seed: Int, start: Start) {
+  expect judge(Replay(seed, start)).1 == []
+}
 
 test "every remark is put to the test, so none has been reworded out of its check" {
   var made = Set<Remark>()
@@ -188,8 +191,8 @@ fn deed(turn: Turn) -> Text {
   }
 }
 
-test "a helper's first correction is quoted, with what it did" (seed: Int) {
-  night = Replay(seed)
+test "a helper's first correction is quoted, with what it did" (seed: Int, start: Start) {
+  night = Replay(seed, start)
   for index, stop in night.stops {
     if stop.planted is not none { continue }
     chapter = on_one_line(stop.chapter)
@@ -216,7 +219,9 @@ fn check_repeated_jams(night: Replay) {
   }
 }
 
-test "a jam is told as a repeat only if it is one" (seed: Int) { check_repeated_jams(Replay(seed)) }
+test "a jam is told as a repeat only if it is one" (seed: Int, start: Start) {
+  check_repeated_jams(Replay(seed, start))
+}
 
 test "night 18 jams three times in one alley" { check_repeated_jams(Replay(18)) }
 

@@ -3,6 +3,7 @@
 // that it takes from the town is the names that the map has no room for.
 import ./chronicle
 import ./neighbors { Neighbor }
+import ./night { Start }
 import ./reader { Atlas, Heard, Quirk, Spot, after, pace, read_directions, read_map }
 import ./story { Story }
 import ./streets { Corner }
@@ -42,10 +43,11 @@ pub data Replay {
   chapters: List<Text>,  // The title, the napkin, each wrong balcony, the right one and the roll.
   atlas: Atlas,
   here: Spot,
-  clock: Int = 0,
+  start: Int,
+  clock: Int,
   opening: List<Pace> = [],
   stops: List<Stop> = [],
-  roll: List<Joiner> = [Joiner { minute: 0, who: "The band", why: "paid", heads: 5 }],
+  roll: List<Joiner>,
   bells: Spot? = none,  // Where the band was at midnight.
 }
 
@@ -187,14 +189,16 @@ fn Replay.serenade(edit self, chapter: Str) {
   })
 }
 
-pub fn Replay.new(seed: Int) -> Replay {
-  tale = Story(seed)
+pub fn Replay.new(seed: Int, start: Start = 0) -> Replay {
+  tale = Story(seed).starting_at(start)
   chapters = chronicle.write(tale).split_text("\n\n\n").map(part => "{part}")
   atlas = read_map(chapters[1])
   avenue = after(chapters[1], "Avenida ").cut(',').0
   top = Spot { x: atlas.avenues.find(avenue) else panic("no such avenue"), y: 0 }
 
-  var replay = Replay { tale, chapters, atlas, here: atlas.mark("C") }
+  band = Joiner { minute: start, who: "The band", why: "paid", heads: 5 }
+  here = atlas.mark("C")
+  var replay = Replay { tale, chapters, atlas, here, start, clock: start, roll: [band] }
   opening = replay.go_to(top)
   replay.opening = opening
   for chapter in chapters[2..chapters.size - 2] { replay.serenade(chapter) }

@@ -2,7 +2,7 @@
 // happens in one.
 import random
 import ./commission { Commission }
-import ./night { Ending, Night }
+import ./night { Ending, Night, Start }
 import ./rules
 import ./town { Town }
 
@@ -39,4 +39,12 @@ pub fn Story.new(seed: Int) -> Story uses nothing {
       return Story { seed, town: place, night: played, commission: commission.invent(edit rng) }
     }
   }
+}
+
+// The town and the commission are always those of the night that began at ten.
+pub fn Story.starting_at(self, start: Start) -> Story uses nothing {
+  claim result.seed == @seed and result.night.start == start
+  claim identical(result.town, @town) and identical(result.commission, @commission)
+
+  Story { ..self, night: night.play(@town, start) }
 }

@@ -8,3 +8,7 @@ test "every ending turns up, with and without the sweetheart in the procession" 
   nights = List.filled_by(60, seed => Story(seed).night)
   expect Set.of(nights.map(played => (played.ending(), played.crowd.has(:sweetheart)))).size == 6
 }
+
+test "starting at ten changes nothing" (seed: Int) {
+  expect Story(seed).starting_at(0) == Story(seed)
+}
