@@ -5,12 +5,14 @@ import ./cues
 import ./picture
 import ./recording
 import ./sleeve
+import ./start_time { StartTime }
 import ./story { Story }
 import ./wav
 
 // Tells of one night in the life of a superb mariachi band with terrible directions.
 data Options {
   seed: Int?,         // which night to tell (default: any)
+  start: StartTime?,  // when the band sets out, from 10:00 to 11:59 (default: 10:00)
   out: cli.File?,     // save the chronicle here, and don't print it
   map: cli.File?,     // also save a map of the night's walking here, as SVG
   record: cli.File?,  // also save a recording of the night here, as WAV
@@ -18,7 +20,11 @@ data Options {
 }
 
 Options is cli.Cli {
-  seed as "-s --seed N", out as "-o --out FILE", map as "-m --map FILE", record as "--record FILE"
+  seed as "-s --seed N",
+  start as "--start TIME",
+  out as "-o --out FILE",
+  map as "-m --map FILE",
+  record as "--record FILE"
 }
 
 type Clash = map_on_text | record_on_text | record_on_map
@@ -47,7 +53,8 @@ fn tell(options: Options) {
   // leads to the old one. So look before saving too. Any trouble is met again in its turn.
   clash_at_start = record_clash(options) catch _ { none }
 
-  tale = Story(options.seed else Random.below(1_000_000))
+  var tale = Story(options.seed else Random.below(1_000_000))
+  if options.start is some(start) { tale = tale.starting_at(start.minute) }
   account = chronicle.compose(tale)
   heard = cues.of_night(tale, account.performances)
   text = if options.sleeve { sleeve.write(heard) } else { account.text }

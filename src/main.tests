@@ -102,3 +102,29 @@ test "nothing is recorded once the text or the map has failed" with scenarios {
     expect read_file("night.wav") is none
   })
 }
+
+test "--start gives the owner's track lists" with scenarios {
+  (seed, start) = each((1, "10:00"), (22, "10:07"), (38, "10:30"), (40, "11:00"), (13, "11:40"))
+  with_tool(() => {
+    expect run_command("--seed {seed} --start {start} --sleeve")
+      == CommandResult { stdout: sleeve.expected(seed, start) }
+  })
+}
+
+test "--start is on the napkin, the roll and the legend" with scenarios {
+  with_tool(() => {
+    expect run_command("--seed 7 --start 11:59 --out night.txt --map night.svg") == CommandResult {}
+    text = read_file("night.txt") else panic("no chronicle")
+    expect text.contains("THE NAPKIN\n11:59, at the cantina") and text.contains("11:59  The band")
+    expect read_file("night.svg") is some(svg) and svg.contains(">11:59  The napkin<")
+  })
+}
+
+test "a wrong --start is named, and nothing is printed or saved" with scenarios {
+  start = each("12:00", "09:59", "10:60", "22:30", "10:5")
+  with_tool(() => {
+    refusal = run_command("--seed 13 --start {start} --map night.svg --record night.wav")
+    expect refusal.exit_code == 2 and refusal.stdout == "" and refusal.stderr.contains("--start")
+    expect read_file("night.svg") is none and read_file("night.wav") is none
+  })
+}

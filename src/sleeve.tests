@@ -1,10 +1,12 @@
 import ./cues { of_seed }
 
-// The owner's own track lists, each in a file that's named for its seed.
+// The owner's own track lists, each in a file that's named for its seed, and its start if that's
+// late.
 const sleeves = embed "sleeves/"
 
-pub fn expected(seed: Int) -> Text {
-  (_, bytes) = sleeves.first_where(((name, _)) => name == "{seed}.txt") else panic("no such sleeve")
+pub fn expected(seed: Int, start: Str = "10:00") -> Text {
+  file = if start == "10:00" { "{seed}.txt" } else { "{seed}-at-{start.replace(":", "")}.txt" }
+  (_, bytes) = sleeves.first_where(((name, _)) => name == file) else panic("no such sleeve")
   bytes.utf8_lossy()
 }
 

@@ -42,7 +42,7 @@ pub fn Story.new(seed: Int) -> Story uses nothing {
 }
 
 // The town and the commission are always those of the night that began at ten.
-pub fn Story.starting_at(self, start: Start) -> Story uses nothing {
+pub fn Story.starting_at(take self, start: Start) -> Story uses nothing {
   claim result.seed == @seed and result.night.start == start
   claim identical(result.town, @town) and identical(result.commission, @commission)
 

@@ -21,6 +21,13 @@ cmp night.svg alone.svg
 "$PROGRAM" --seed 96 --sleeve --out sleeve.txt --record /dev/stdout | cmp night.wav -
 stops_at_end sleeve.txt night.wav
 
+# Starting at ten changes nothing, and a later start is recorded as its own sleeve says.
+"$PROGRAM" --seed 96 --start 10:00 --map ten.svg --record ten.wav | cmp night.txt -
+cmp night.svg ten.svg
+cmp night.wav ten.wav
+"$PROGRAM" --seed 40 --start 11:00 --sleeve --map night.svg --record night.wav > sleeve.txt
+stops_at_end sleeve.txt night.wav
+
 # A device can't be replaced, so it may have everything.
 "$PROGRAM" --seed 96 --out /dev/null --record /dev/null
 
