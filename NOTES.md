@@ -38,8 +38,8 @@
 - At the edge of town the band turns about and walks the blocks that are left. A negative number of
   blocks is walked backward, and a turn is taken from whichever way the band is facing.
 - Neighbors give directions from their nearest landmark, except that those who go by the old bakery
-  always start there. Asked again, they go the other way round the block. Nobody amends their own
-  directions.
+  always start there. Asked again, they go the other way round the block, so a third visit
+  hears the first one's directions. Nobody amends their own directions.
 - A habit can find nothing to change: swapping two equal numbers, or going by the old bakery when the
   landmark is the church or the cantina. So a resident now and then gives the right directions.
 - The band walks to a landmark east or west first, and then north or south.
@@ -48,7 +48,7 @@
 - If midnight strikes between corners, the distance to the sweetheart is taken from the corner ahead,
   or in a jam from the corner behind.
 - Head counts include the five musicians and each household, but no animals.
-- On the map, a balcony that's visited twice has the first walk's color as a ring around the second's.
+- On the map, a balcony that's visited again has each earlier walk's color as a ring around it.
 - People who were only woken by a jam amend nothing, and so have no voice in the recording.
 - The bells follow the serenade (all 22 minutes of it), directions, block or jam during which
   midnight strikes, or which ends just then. A jam is heard before its alley's block.

@@ -140,9 +140,10 @@ fn walk_line(place: Town, steps: [Step], walk: Int, walk_count: Int) -> Html {
 }
 
 fn badge(x: Int, y: Int, color: Str, text: Str, radius: Int = 17) -> Html {
+  size = if text.size > 5 { 10 } else if text.size > 2 { 12 } else { 18 }
   """
     <circle cx="{x}" cy="{y}" r="{radius}" fill="{color}" stroke="{night_sky}" stroke-width="3"/>
-    {label(x, y + 6, if text.size > 2 { 12 } else { 18 }, night_sky, text)}
+    {label(x, y + 6, size, night_sky, text)}
     """
 }
 

@@ -290,3 +290,11 @@ fn Drawing.spoiled_words(self) -> List<Text> {
 test "every word on the map can be read" (seed: Int, start: Start) {
   expect Drawing(Replay(seed, start)).spoiled_words() == []
 }
+
+test "a balcony that's visited three times has three colors, and covers no word" {
+  (seed, start) = each(replay.third_visits)
+  night = Replay(seed, start)
+  drawing = Drawing(night)
+  expect night.stops.any(stop => drawing.rings_at(stop.home).size == 3)
+  expect drawing.spoiled_words() == []
+}

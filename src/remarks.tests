@@ -13,6 +13,9 @@ table Remark       | cue: Str {
   ledger_explained | "I have since paced out"
   own_house        | "Nobody was home"
   encore           | "so much more the second time"
+  fresh_directions | "fresh directions"
+  further_encore   | "so much more every time"
+  stale_directions | "had failed us already"
   good_walk        | "a good walk"
   led_back         | "lead us back"
   same_habit_like  | ", then, "
@@ -107,6 +110,9 @@ fn Remark.is_true(self, paragraph: Str, night: Replay, index: Int) -> Bool {
       and before.said != stop.said
       and on_one_line(stop.chapter)
         .contains("been here at {time(before.arrived)}, and {stop.resident.title},")
+    :fresh_directions => visits_before.all(before => before.said != stop.said)
+    :further_encore => visits_before.size > 1
+    :stale_directions => visits_before.any(before => before.said == stop.said)
     :good_walk | :led_back => not earlier[index - 1].paces().is_empty()
     :same_habit_like | :same_habit_had | :same_habit_as | :same_habit_too => {
       names.filter(name => name != stop.resident.title) is [other]
@@ -166,8 +172,10 @@ test "no remark at a wrong balcony is false" (seed: Int, start: Start) {
 
 test "every remark is put to the test, so none has been reworded out of its check" {
   var made = Set<Remark>()
-  for seed in known_nights + List.filled_by(100, seed => seed) {
-    (remarks, lies) = judge(Replay(seed))
+  at_ten: List<(Int, Start)> =
+    (known_nights + List.filled_by(100, seed => seed)).map(seed => (seed, 0))
+  for (seed, start) in at_ten + replay.third_visits {
+    (remarks, lies) = judge(Replay(seed, start))
     expect lies == []
     made.add_all(remarks)
   }

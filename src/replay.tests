@@ -189,6 +189,9 @@ fn Replay.serenade(edit self, chapter: Str) {
   })
 }
 
+// Seeds and starts that bring the band to one balcony three times, which never happens from ten.
+pub const third_visits: List<(Int, Start)> = [(4828, 4), (16963, 2), (75540, 8), (75819, 6)]
+
 pub fn Replay.new(seed: Int, start: Start = 0) -> Replay {
   tale = Story(seed).starting_at(start)
   chapters = chronicle.write(tale).split_text("\n\n\n").map(part => "{part}")

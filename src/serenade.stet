@@ -40,10 +40,15 @@ pub fn write(edit pen: Pen, tale: Story, index: Int) -> Performance {
 fn write_tears(edit pen: Pen, tale: Story, visit: Visit, earlier: [Visit]) {
   if visit.found is :already_serenaded {
     respite = if has_stayed_put(earlier) { "a moment" } else { "a good walk" }
+
+    // There are only two ways round the block, so a third visit hears the first one's directions.
+    is_second = earlier.count(each => each.neighbor == visit.neighbor) == 1
+    occasion = if is_second { "the second time" } else { "every time" }
+    offer = if is_second { "fresh directions" } else { "directions that had failed us already" }
     pen.paragraph("""
       {visit.neighbor.title} wept again, harder if anything, and said that one catches so much more
-      the second time. Having had {respite} to think it over, {visit.neighbor.pronoun.they} was
-      also ready with fresh directions. As before, {visit.neighbor.pronoun.they}
+      {occasion}. Having had {respite} to think it over, {visit.neighbor.pronoun.they} was
+      also ready with {offer}. As before, {visit.neighbor.pronoun.they}
       {portraits.rule(visit.neighbor.habit)}.
       """)
     return
