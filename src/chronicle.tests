@@ -126,3 +126,13 @@ test "each performance is the one that its chapter tells of" (seed: Int, start: 
     expect on_one_line(parts[index + 2]).contains("{played.touch.remark} \"{played.song.title}\"")
   }
 }
+
+test "while the sweetheart stays in bed, each balcony gets the song that it got at ten" (
+  seed: Int,
+  start: Start,
+) {
+  early = Story(seed)
+  late = early.starting_at(start)
+  if early.night.crowd.has(:sweetheart) or late.night.crowd.has(:sweetheart) { return }
+  expect compose(early).performances.starts_with(compose(late).performances)
+}
