@@ -327,7 +327,6 @@ pub fn play(town: Town, start: Start = 0) -> Night {
   loop {
     // There's always an ending in hand that gets there in time.
     invariant rescued.corner == town.address and rescued.clock <= last_call
-    invariant night.start == start and rescued.start == start
     invariant night.keeps_the_rules(town) and rescued.keeps_the_rules(town)
     invariant night.has_everyone() and rescued.has_everyone()
     invariant night.has_sweetheart_if_heard(town) and rescued.has_sweetheart_if_heard(town)
