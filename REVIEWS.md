@@ -1,5 +1,50 @@
 # Reviews
 
+## 2027-01-07, at 9337f1d
+
+No new bug. The code hasn't changed since the review below, so its four bugs are still open. Its
+bug 3 has two more inputs. `--seed 7 --out f --map /dev/stderr 2> f` loses the map with code 0, and
+`--seed 7 --out f --map /dev/fd/3 3> f` fails with code 1 and a warning from the runtime. Both should
+give code 2 and name `--map`.
+
+### For the owner to decide
+Three remarks sit badly with the rest of their chronicle. If they're facts, they break rule 7 in
+NOTES.md. But each can be read as the narrator's opinion, so none is counted as a bug. The shares
+are of the 40,000 nights below.
+- "We found the dentist's without difficulty, four blocks off" (`--seed 336686`, wrong balcony
+  seven). All four blocks are alleys, and the procession jams in each, so they take 36 minutes and
+  not 8. More than one night in six says this of a walk that jams on the way to its landmark.
+- "Don Melitón, who had helped to lead us back" (`--seed 22`, wrong balcony nine). The ledger for
+  that walk has "(no objection)" beside his name, so he changed nothing. About 5% of nights credit
+  such a helper.
+- "There was not enough night left for it" (`--seed 467155`, at the balcony reached at 2:47). The
+  band then arrives at 3:59, and finishes "with so much night in hand that there was talk of our
+  having hurried". The song would have been late without him, but only after a further wrong
+  balcony, which he doesn't mention. About 4% of nights have both sentences.
+
+README.md gives a recording "some four or five minutes". With `--start 11:59`, 99% are under four,
+and that of `--seed 3527` is 2:47.
+
+### Also tried, with nothing found
+- The last ticket's "just as they were, byte for byte", against a build of b3ebcff, with and without
+  `--start 10:00`. The chronicle, map and sleeve of seeds -1,000 to 3,999 are the same, and so are
+  fifty recordings.
+- 40,000 nights at mixed starts, 37,000 of them with seeds from 15,000 to 999,999. None panicked,
+  repeated a song, listed its roll out of order or had a line over 76 columns. I also read every
+  wording in the source, including what all thirty neighbors say as they weep.
+- 200 recordings, cut at the sleeve's times and matched to their chronicles. Between them they have
+  all 192 pairs of a song and a remark on its playing, and each pair always has the same samples.
+  The voices follow the ledger's rows, with one phrase to a habit. The feet never get quieter, and
+  stay well under the band. One night gave the same bytes on one, two and four cores. Nothing was
+  listened to.
+- 1,203 maps, with their words measured in Chromium, in its stand-in for Georgia. No word overlaps
+  another, is covered by a sign or a badge, or leaves the page.
+- Some eighty command lines: other spellings of options and numbers, `-`, file names that are very
+  long or aren't UTF-8, folders, dangling links, process substitution, a limit on file size and a
+  deleted working folder.
+- Four runs saving to the same files at once, and runs interrupted or killed while recording. Each
+  file was always whole, and no stray file was left.
+
 ## 2027-01-06, at f5584a9
 
 ### Bugs, worst first
