@@ -20,7 +20,8 @@
    is heard once and in order, each track starts at the very sample that the sleeve says, and the
    file stops at `End`.
 9. The client's song is heard once, and last, at the right balcony.
-10. Whatever the chronicle says of a serenade that can be heard is true of its track.
+10. Whatever the chronicle says of a serenade that can be heard is true of its track, whoever says
+    it and wherever in the scene.
 11. The band is in tune, and is louder than the feet. Nothing clips or clicks.
 12. A later start never changes a seed's town, or who lives where.
 13. `--start 10:00` gives the same chronicle, map, sleeve and recording as no `--start`, byte for byte.
@@ -55,6 +56,10 @@
 - On the sleeve, blocks in a row share a line, and a walk of no blocks has none.
 - Every title has its own tune, and each habit its own phrase, the same on every night. A tune has
   its own key too, and is moved to G when the chronicle says so.
+- Only a song with one bass note and three beats to the bar is called a waltz. A corrido or a son
+  isn't.
+- A serenade's two verses are its two lines. Its words aren't sung on the track, and its length in
+  the chronicle, such as Doña Chayo's "three minutes", goes by the town's clock.
 - A block is one stride. Its slippers are those of everyone who was in the street when it began.
 - A `--record` that's a hard link to the text's or the map's file counts as naming it. A pipe or a
   device may be given the recording as well as the text or the map.

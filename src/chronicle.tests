@@ -28,13 +28,14 @@ test "each wrong balcony has its tears and its habit, and no song is played twic
 ) {
   tale = Story(seed).starting_at(start)
   parts = chapters(tale)
+  performances = compose(tale).performances
   var songs = Set<Text>()
   for index, visit in tale.night.visits {
     chapter = on_one_line(parts[index + 2])
     tears = if visit.found is :already_serenaded {
       "{visit.neighbor.title} wept again"
     } else {
-      on_one_line(portraits.of(visit.neighbor).tears)
+      on_one_line(portraits.of(visit.neighbor).tears_at(performances[index].song.tune.rhythm))
     }
 
     expect chapter.contains(tears) and chapter.contains(portraits.rule(visit.neighbor.habit))

@@ -1,6 +1,7 @@
 // What the chronicle says of each neighbor, and of each habit.
 import ./directions { Habit }
 import ./neighbors { Neighbor }
+import ./tune { Rhythm }
 
 // States exactly what a habit does, to follow "she" or "he". A reader's predictions rest on these.
 pub table rule(habit: Habit) -> Str {
@@ -14,9 +15,14 @@ pub table rule(habit: Habit) -> Str {
 }
 
 pub data Portrait {
-  tears: Text,    // Why the song went home.
+  tears: Text,  // Why the song went home. It has to be true of any song, however it's played.
+  waltz_tears: Text? = none,  // What takes its place if the song is a waltz.
   history: Text,  // How they came by their habit.
-  motto: Text,    // What they say when they first correct someone, with no final punctuation.
+  motto: Text,  // What they say when they first correct someone, with no final punctuation.
+}
+
+pub fn Portrait.tears_at(self, rhythm: Rhythm) -> Text {
+  if rhythm is :waltz { @waltz_tears else @tears } else { @tears }
 }
 
 pub fn of(neighbor: Neighbor) -> Portrait {
@@ -31,6 +37,10 @@ pub fn of(neighbor: Neighbor) -> Portrait {
     }
     :imelda => Portrait {
       tears: """
+        She said that it was the first tune she had ever heard all the way through without somebody
+        standing on her.
+        """,
+      waltz_tears: """
         She said that it was the first waltz she had ever heard all the way through without somebody
         standing on her.
         """,
@@ -255,7 +265,7 @@ pub fn of(neighbor: Neighbor) -> Portrait {
     }
     :aurelio => Portrait {
       tears: """
-        He wept through a mouthful of pins, which is dangerous, and we took the last chorus gently.
+        He wept through a mouthful of pins, which is dangerous, and afterward we had him count them.
         """,
       history: """
         Don Aurelio has never finished anything without leaving a little at the bottom to let down

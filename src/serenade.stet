@@ -33,11 +33,11 @@ pub fn write(edit pen: Pen, tale: Story, index: Int) -> Performance {
   pen.paragraph("{scene} {touch.remark}")
   song = pen.pick("song", repertoire)
   pen.verse(["\"{song.title}\""] + song.lines.map(line => "  {line}"))
-  write_tears(edit pen, tale, visit, earlier)
+  write_tears(edit pen, tale, visit, earlier, song)
   Performance { song, touch }
 }
 
-fn write_tears(edit pen: Pen, tale: Story, visit: Visit, earlier: [Visit]) {
+fn write_tears(edit pen: Pen, tale: Story, visit: Visit, earlier: [Visit], song: Song) {
   if visit.found is :already_serenaded {
     respite = if has_stayed_put(earlier) { "a moment" } else { "a good walk" }
 
@@ -55,7 +55,7 @@ fn write_tears(edit pen: Pen, tale: Story, visit: Visit, earlier: [Visit]) {
   }
 
   portrait = portraits.of(visit.neighbor)
-  pen.paragraph("{weeping(edit pen, tale, visit)} {portrait.tears}")
+  pen.paragraph("{weeping(edit pen, tale, visit)} {portrait.tears_at(song.tune.rhythm)}")
   pen.paragraph("{portrait.history} {diagnosis(edit pen, visit, earlier)}")
 }
 

@@ -121,3 +121,8 @@ test "the dancing teacher doesn't call a song in two a waltz" {
   expect scene.contains("\"The Horse Knows the Way\"") and scene.contains("standing on her")
   expect not scene.contains("waltz")
 }
+
+test "she still knows a waltz when she hears one" {
+  scene = on_one_line(Replay(11).stops[4].chapter)
+  expect scene.contains("\"Moon, Mind Your Business\"") and scene.contains("the first waltz")
+}
