@@ -80,3 +80,10 @@ test "a night may end on the hour, on the last chord, or by good directions that
   expect last_scene(night).contains(phrase)
   check_ending(night)
 }
+
+test "on night 63 the next balcony was within reach, and the night was still nearly lost" {
+  night = Replay(63)
+  rescue = on_one_line(night.stops[7].chapter)
+  expect rescue.contains("Forgive me") and not rescue.contains("not enough night left for it")
+  expect not last_scene(night).contains("talk of our having hurried")
+}
