@@ -29,8 +29,12 @@ fn check_figures(night: Replay) {
   spare = 8 * 60 - 5 - night.clock
   expect scene.contains("{capitalized(number(night.stops.size))} rehearsals")
   expect scene.contains("The sun came up on the last chord") == (spare == 0)
-  expect scene.contains("with {counted(spare, "minute")} of night to spare") == (0 < spare < 60)
-  expect scene.contains("so much night in hand") == (spare >= 60)
+
+  // A night that had to be rescued was never an easy one, however early it ends.
+  was_easy = spare >= 60 and night.stops.all(stop => stop.planted is none)
+  expect scene.contains("with {counted(spare, "minute")} of night to spare")
+    == (spare > 0 and not was_easy)
+  expect scene.contains("so much night in hand") == was_easy
   expect scene.contains("an empty bed") == night.has_sweetheart()
   if night.has_sweetheart() { return }
 

@@ -13,6 +13,16 @@ const from_cantina = Directions {
   second: 3,
 }
 
+// The night as it would go if the guitarrón player never spoke, up to the right balcony or dawn.
+pub fn left_to_the_helpers(place: Town, start: Start) -> Night {
+  var night = Night(place, start)
+  while night.corner != place.address and night.clock < 8 * 60 {
+    night = night.after_visit(place, :keeps_quiet)
+  }
+
+  night
+}
+
 test "the edge of town can cancel a mistake" {
   // The typesetter lives at the top of the avenue, two blocks from the cantina. His left turn faces
   // the cemetery, so the three blocks are walked south after all.

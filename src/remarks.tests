@@ -3,7 +3,7 @@
 import ./audit { meant_at }
 import ./march
 import ./neighbors
-import ./night { Start }
+import ./night { Start, left_to_the_helpers }
 import ./prose { counted, number, time }
 import ./reader { Heard, ways }
 import ./replay { Replay, Stop, Turn, on_one_line }
@@ -137,6 +137,8 @@ fn Remark.is_true(self, paragraph: Str, night: Replay, index: Int) -> Bool {
         turn => names == [turn.who] and turn.before == meant and turn.after != meant
       )
     :too_late => stop.planted is not none
+      and left_to_the_helpers(night.tale.town, night.tale.night.start).visits[index].steps
+        .any(step => step.minute + 5 > 8 * 60)
     :unchanged | :same_thing => stop.planted == meant
     :put_right => stop.planted != meant and stop.followed == meant
     :backward => paragraph.count(@cue)
@@ -181,6 +183,20 @@ test "every remark is put to the test, so none has been reworded out of its chec
   }
 
   expect Remark.all.filter(remark => not made.has(remark)) == []
+}
+
+test "he gives dawn as his reason just when, left to the helpers, the song would miss it" (
+  seed: Int,
+  start: Start,
+) {
+  night = Replay(seed, start)
+  is_in_danger = left_to_the_helpers(night.tale.town, start).clock + 5 > 8 * 60
+  for index, stop in night.stops {
+    chapter = on_one_line(stop.chapter)
+    is_turning_point = is_in_danger and index == night.stops.size - 1
+    expect chapter.contains("Forgive me") == is_turning_point
+    expect chapter.contains("dawn") == is_turning_point
+  }
 }
 
 fn deed(turn: Turn) -> Text {
