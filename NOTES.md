@@ -34,6 +34,9 @@
   more than once. It also fixes that night's kind of ending: the guitarrón player steps in on about
   half of them. A later start is played out afresh in the same town, and is held to none of this. If
   it's spared some jams, it may even have time for a balcony more.
+- When the guitarrón player speaks up, his reason is that, left to the helpers, the song wouldn't be
+  over by dawn. Such a night's ending may give the time that was left, but never talks as if there
+  had been no danger.
 - If midnight strikes on the way to the first balcony, or on reaching it, the napkin's chapter tells it.
 - The first wrong balcony is always at the north end of the right avenue, by the leader's habit.
 - At the edge of town the band turns about and walks the blocks that are left. A negative number of

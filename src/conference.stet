@@ -249,7 +249,7 @@ fn write_rescue(edit pen: Pen, visit: Visit, planted: Directions) {
   pen.paragraph("""
     Now, a bass player listens. It is most of the job. I had every one of these people written on
     the back of my instrument, I could see just which way they were about to send us, and I could
-    see that there was not enough night left for it.
+    see that if it were left to them, from here on, the song would never be sung by dawn.
     """)
 
   pen.paragraph("""

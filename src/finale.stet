@@ -111,6 +111,8 @@ fn write_answer(edit pen: Pen, tale: Story) {
     "The sun came up on the last chord, and I believe that it had been waiting."
   } else if spare < 60 {
     "We finished with {counted(spare, "minute")} of night to spare."
+  } else if tale.night.ending() is :steered {
+    "We finished with {counted(spare, "minute")} of night to spare, and I know who saved them."
   } else {
     "We finished with so much night in hand that there was talk of our having hurried."
   }

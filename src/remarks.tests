@@ -39,7 +39,7 @@ table Remark       | cue: Str {
   was_correct      | "in possession of the correct directions"
   right_a_moment   | "it was perfectly right"
   stayed_in_bed    | "stayed in bed"
-  too_late         | "not enough night left"
+  too_late         | "never be sung by dawn"
   unchanged        | "It came out unchanged"
   put_right        | "they put me right"
   same_thing       | "it came to the same thing"
@@ -137,8 +137,7 @@ fn Remark.is_true(self, paragraph: Str, night: Replay, index: Int) -> Bool {
         turn => names == [turn.who] and turn.before == meant and turn.after != meant
       )
     :too_late => stop.planted is not none
-      and left_to_the_helpers(night.tale.town, night.tale.night.start).visits[index].steps
-        .any(step => step.minute + 5 > 8 * 60)
+      and left_to_the_helpers(night.tale.town, night.tale.night.start).clock + 5 > 8 * 60
     :unchanged | :same_thing => stop.planted == meant
     :put_right => stop.planted != meant and stop.followed == meant
     :backward => paragraph.count(@cue)
