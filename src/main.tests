@@ -1,5 +1,5 @@
 // These tests run the real main on a simulated machine.
-import server/scenarios { CommandResult, read_file, run_command }
+import server/scenarios { CommandResult, read_file, run_command, write_file }
 
 fn with_tool(scene: fn()) { scenarios.run(main, autostart: false, scene) }
 
@@ -126,5 +126,15 @@ test "a wrong --start is named, and nothing is printed or saved" with scenarios 
     refusal = run_command("--seed 13 --start {start} --map night.svg --record night.wav")
     expect refusal.exit_code == 2 and refusal.stdout == "" and refusal.stderr.contains("--start")
     expect read_file("night.svg") is none and read_file("night.wav") is none
+  })
+}
+
+test "two old files are each replaced by their own part" with scenarios {
+  with_tool(() => {
+    write_file("f", "an old sleeve\n")
+    write_file("g", "an old map\n")
+    expect run_command("--seed 1 --sleeve --out f --map g") == CommandResult {}
+    expect read_file("f") == sleeve.expected(1)
+    expect read_file("g") is some(svg) and svg.starts_with("<svg")
   })
 }

@@ -30,6 +30,9 @@ stops_at_end sleeve.txt night.wav
 
 # A device can't be replaced, so it may have everything.
 "$PROGRAM" --seed 96 --out /dev/null --record /dev/null
+"$PROGRAM" --seed 7 --start 11:59 --sleeve --out /dev/null --map /dev/null --record /dev/null
+"$PROGRAM" --seed 96 --out /dev/null --map /dev/null --record r.wav
+cmp ten.wav r.wav
 
 # This is the longest of the first 6,000 nights.
 "$PROGRAM" --seed 3940 --sleeve > sleeve.txt

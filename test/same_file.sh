@@ -73,3 +73,9 @@ done
 
 ln night twin
 spares expected.txt --record twin --out night
+
+# A stream still leads to the old file once the chronicle has been saved in its place.
+culprit=--map
+spares expected.txt --out night --map /dev/stdout > night
+spares expected.txt --out night --map /dev/stdout >> night
+spares expected.txt --out night --map /dev/fd/3 3> night
