@@ -79,3 +79,7 @@ culprit=--map
 spares expected.txt --out night --map /dev/stdout > night
 spares expected.txt --out night --map /dev/stdout >> night
 spares expected.txt --out night --map /dev/fd/3 3> night
+code=0
+"$PROGRAM" --seed 7 --out night --map /dev/stderr 2> night || code=$?
+[ "$code" = 2 ]
+cmp expected.txt night
