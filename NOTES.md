@@ -25,6 +25,9 @@
 11. The band is in tune, and is louder than the feet. Nothing clips or clicks.
 12. A later start never changes a seed's town, or who lives where.
 13. `--start 10:00` gives the same chronicle, map, sleeve and recording as no `--start`, byte for byte.
+14. Code 0 means that everything I asked for was written, and none of it replaced another part. A
+    clash is refused only if something would be replaced, and the map and the recording go by the
+    same rule.
 
 ## Other rules
 - The band sets out at ten, or at `--start`, from 10:00 to 11:59. Either way midnight is at twelve
@@ -64,10 +67,12 @@
 - A serenade's two verses are its two lines. Its words aren't sung on the track, and its length in
   the chronicle, such as Doña Chayo's "three minutes", goes by the town's clock.
 - A block is one stride. Its slippers are those of everyone who was in the street when it began.
-- A `--record` that's a hard link to the text's or the map's file counts as naming it. A pipe or a
-  device may be given the recording as well as the text or the map.
+- A pipe or a device may be given any of the text, the map and the recording, or all three.
 - The text is written first, then the map, then the recording, and the first failure ends the run.
   So may a pipe that closes early.
 - `--out`, `--map` and `--record` replace files that exist. But if `--map` names the file that the
   chronicle or sleeve was saved or redirected to, or `--record` names that file or the map's, the
-  file is kept, and the exit code is 2.
+  file is kept, the message names the option, and the exit code is 2. That goes for a stream that's
+  redirected to the file too. If that's standard error, the message may be lost.
+- Two hard links may each be given a part, since saving to the first makes it a file of its own. But
+  a hard link to a file that a part was redirected to counts as naming it.

@@ -1,4 +1,5 @@
 import cli
+import file_details
 import io
 import ./chronicle
 import ./cues
@@ -27,47 +28,76 @@ Options is cli.Cli {
   record as "--record FILE"
 }
 
-type Clash = map_on_text | record_on_text | record_on_map
+type Part = text | map | recording
 
-// Whether the chronicle or sleeve has gone to `map`, by --out or by a shell's redirection. Two
-// names can only be compared once the file exists.
-fn holds_text(map: Path, out: Path?) -> Bool {
-  if out is some(path) { return io.is_same_file(path, map) }
-  io.stat(map)?.kind == :file and io.is_same_file("/dev/stdout", map)
+// One thing to be written. With no file, it's printed.
+data Output { part: Part, file: Path? }
+
+// The `later` part would replace the `earlier`, or be lost with the file that that replaced.
+data Clash { earlier: Part, later: Part }
+
+// What was asked for, in the order that it's written.
+fn Options.outputs(self) -> List<Output> {
+  var outputs: List<Output> = [Output { part: :text, file: @out?.path() }]
+  if @map is some(map) { outputs.push(Output { part: :map, file: map.path() }) }
+  if @record is some(record) {
+    outputs.push(Output { part: :recording, file: record.path() })
+  }
+
+  outputs
 }
 
-// Whether saving to `record` would replace `other`. A pipe or a device can't be replaced.
-fn would_replace(record: Path, other: Path) -> Bool {
-  io.stat(record)?.kind == :file and io.is_same_file(other, record)
+fn Output.path(self) -> Path { @file else "/dev/stdout" }
+
+// Whether both lead to one file that can be replaced, as a pipe or a device can't.
+fn is_one_file(earlier: Path, later: Path) -> Bool {
+  io.stat(later)?.kind == :file and io.is_same_file(earlier, later)
 }
 
-fn record_clash(options: Options) -> Clash? {
-  record = (try options.record).path()
-  if would_replace(record, options.out?.path() else "/dev/stdout") { return :record_on_text }
-  if options.map is some(map) and would_replace(record, map.path()) { return :record_on_map }
-  none
+// Whether they also lead there by one name, and not by two hard links, which saving would separate.
+fn is_one_name(earlier: Path, later: Path) -> Bool {
+  is_one_file(earlier, later)
+    and (file_details.metadata(later, follow: true)?.links == 1 or io.is_within(later, earlier))
+}
+
+// Saving puts a new file in an old one's place, after which a name such as /dev/stdout still leads
+// to the old one. So these clashes only show before anything is saved.
+fn foresee_clashes(outputs: [Output]) -> List<Clash> {
+  var clashes = List<Clash>()
+  for i, later in outputs {
+    for earlier in outputs[..i] {
+      // Any trouble is met again in its turn.
+      is_clash = is_one_name(earlier.path(), later.path()) catch _ { false }
+      if is_clash {
+        clashes.push(Clash { earlier: earlier.part, later: later.part })
+      }
+    }
+  }
+
+  clashes
 }
 
 fn tell(options: Options) {
-  // Saving puts a new file in an old one's place, after which a name such as /dev/stdout still
-  // leads to the old one. So look before saving too. Any trouble is met again in its turn.
-  clash_at_start = record_clash(options) catch _ { none }
-
   var tale = Story(options.seed else Random.below(1_000_000))
   if options.start is some(start) { tale = tale.starting_at(start.minute) }
   account = chronicle.compose(tale)
   heard = cues.of_night(tale, account.performances)
-  text = if options.sleeve { sleeve.write(heard) } else { account.text }
-  io.save_or_print(options.out?.path(), add => add(text))
 
-  if options.map is some(map) {
-    if holds_text(map.path(), options.out?.path()) { fail Clash.map_on_text }
-    io.save_or_print(map.path(), add => add(picture.draw(tale)))
+  outputs = options.outputs()
+  foreseen = foresee_clashes(outputs)
+  for i, output in outputs {
+    // A file that's new can only be compared once it has been saved.
+    for earlier in outputs[..i] {
+      clash = Clash { earlier: earlier.part, later: output.part }
+      if foreseen.has(clash) or is_one_file(earlier.path(), output.path()) { fail clash }
+    }
+
+    io.save_or_print(output.file, add => match output.part {
+      :text => add(if options.sleeve { sleeve.write(heard) } else { account.text })
+      :map => add(picture.draw(tale))
+      :recording => add(wav.encode(recording.make(heard)))
+    })
   }
-
-  record = options.record else return
-  if (clash_at_start else record_clash(options)) is some(clash) { fail clash }
-  io.save_or_print(record.path(), add => add(wav.encode(recording.make(heard))))
 }
 
 fn main() -> u8 {
@@ -76,13 +106,13 @@ fn main() -> u8 {
   tell(options) catch e {
     return match e {
       io.Error(reason) => io.report(1, "balcony: {reason}")
-      Clash(:map_on_text) => {
+      Clash(Clash { later: :map, .. }) => {
         io.report(2, "balcony: --map names the {text}'s file, so only the {text} was saved")
       }
-      Clash(:record_on_text) => {
+      Clash(Clash { earlier: :text, .. }) => {
         io.report(2, "balcony: --record names the {text}'s file, so the recording wasn't saved")
       }
-      Clash(:record_on_map) => {
+      Clash(_) => {
         io.report(2, "balcony: --record names the map's file, so the recording wasn't saved")
       }
     }

@@ -71,9 +71,6 @@ for record in night link /dev/stdout; do
   spares expected.svg --record "$record" --out other --map night > night
 done
 
-ln night twin
-spares expected.txt --record twin --out night
-
 # A stream still leads to the old file once the chronicle has been saved in its place.
 culprit=--map
 spares expected.txt --out night --map /dev/stdout > night
