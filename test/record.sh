@@ -38,3 +38,10 @@ cmp ten.wav r.wav
 "$PROGRAM" --seed 3940 --sleeve > sleeve.txt
 timeout 5 "$PROGRAM" --seed 3940 --record night.wav > /dev/null
 stops_at_end sleeve.txt night.wav
+
+# A named pipe gets the text and the recording, though the map is saved in between.
+mkfifo pipe
+timeout 20 cat pipe > piped &
+timeout 10 "$PROGRAM" --seed 96 --out pipe --map night.svg --record pipe
+wait
+cat night.txt ten.wav | cmp piped -
