@@ -67,7 +67,8 @@
 - A serenade's two verses are its two lines. Its words aren't sung on the track, and its length in
   the chronicle, such as Doña Chayo's "three minutes", goes by the town's clock.
 - A block is one stride. Its slippers are those of everyone who was in the street when it began.
-- A pipe or a device may be given any of the text, the map and the recording, or all three.
+- A pipe or a device may be given any of the text, the map and the recording, or all three. A
+  named pipe stays open until the last of its parts is written, so one reader gets them all.
 - The text is written first, then the map, then the recording, and the first failure ends the run.
   So may a pipe that closes early.
 - `--out`, `--map` and `--record` replace files that exist. But if `--map` names the file that the

@@ -1,4 +1,5 @@
 import cli
+import file_changes
 import file_details
 import io
 import ./chronicle
@@ -77,6 +78,13 @@ fn foresee_clashes(outputs: [Output]) -> List<Clash> {
   clashes
 }
 
+// The next of the `later` parts that goes to this named pipe, if it is one. Standard output needs
+// no help to stay open.
+fn next_in_pipe(path: Path, later: [Output]) -> Part? {
+  if io.stat(path)?.kind != :pipe or io.is_same_file(path, "/dev/stdout") { return none }
+  later.first_where(each => io.is_same_file(path, each.path()) catch _ { false })?.part
+}
+
 fn tell(options: Options) {
   var tale = Story(options.seed else Random.below(1_000_000))
   if options.start is some(start) { tale = tale.starting_at(start.minute) }
@@ -85,6 +93,7 @@ fn tell(options: Options) {
 
   outputs = options.outputs()
   foreseen = foresee_clashes(outputs)
+  var waiting = Map<Part, io.File>()  // Pipes that are held open, or their readers would leave.
   for i, output in outputs {
     // A file that's new can only be compared once it has been saved.
     for earlier in outputs[..i] {
@@ -92,11 +101,17 @@ fn tell(options: Options) {
       if foreseen.has(clash) or is_one_file(earlier.path(), output.path()) { fail clash }
     }
 
+    if output.file is some(path) and next_in_pipe(path, outputs[i + 1..]) is some(next) {
+      waiting[next] = file_changes.create(path)
+    }
+
     io.save_or_print(output.file, add => match output.part {
       :text => add(if options.sleeve { sleeve.write(heard) } else { account.text })
       :map => add(picture.draw(tale))
       :recording => add(wav.encode(recording.make(heard)))
     })
+
+    _ = waiting.swap_remove(output.part)
   }
 }
 
