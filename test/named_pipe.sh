@@ -42,3 +42,10 @@ for places in \
 do
   try_places $places
 done
+
+# A reader who leaves early ends the run. Nobody waits for another.
+timeout 10 head -c 1 p > /dev/null &
+code=0
+timeout 10 "$PROGRAM" $night --out p --map got.map --record p 2> message || code=$?
+wait
+[ "$code" = 1 ] && grep -q closed message || { echo "a reader who left: exit $code"; exit 1; }
