@@ -85,6 +85,20 @@ fn next_in_pipe(path: Path, later: [Output]) -> Part? {
   later.first_where(each => io.is_same_file(path, each.path()) catch _ { false })?.part
 }
 
+// A named pipe's reader leaves when it's closed. So one that has more to come is kept in
+// `open_pipes`, under the part that it's waiting for.
+fn write(output: Output, contents: [u8], later: [Output], edit open_pipes: Map<Part, io.File>) {
+  path = output.file else return io.save_or_print(none, add => add(contents))
+  next = next_in_pipe(path, later)
+  if next is none and not open_pipes.has(output.part) {
+    return io.save_or_print(path, add => add(contents))
+  }
+
+  pipe = open_pipes.swap_remove(output.part) else file_changes.create(path)
+  pipe.add(contents)
+  if next is some(part) { open_pipes[part] = pipe }
+}
+
 fn tell(options: Options) {
   var tale = Story(options.seed else Random.below(1_000_000))
   if options.start is some(start) { tale = tale.starting_at(start.minute) }
@@ -93,7 +107,7 @@ fn tell(options: Options) {
 
   outputs = options.outputs()
   foreseen = foresee_clashes(outputs)
-  var waiting = Map<Part, io.File>()  // Pipes that are held open, or their readers would leave.
+  var open_pipes = Map<Part, io.File>()
   for i, output in outputs {
     // A file that's new can only be compared once it has been saved.
     for earlier in outputs[..i] {
@@ -101,17 +115,13 @@ fn tell(options: Options) {
       if foreseen.has(clash) or is_one_file(earlier.path(), output.path()) { fail clash }
     }
 
-    if output.file is some(path) and next_in_pipe(path, outputs[i + 1..]) is some(next) {
-      waiting[next] = file_changes.create(path)
+    contents = match output.part {
+      :text => (if options.sleeve { sleeve.write(heard) } else { account.text }).into_bytes()
+      :map => picture.draw(tale).into_bytes()
+      :recording => wav.encode(recording.make(heard))
     }
 
-    io.save_or_print(output.file, add => match output.part {
-      :text => add(if options.sleeve { sleeve.write(heard) } else { account.text })
-      :map => add(picture.draw(tale))
-      :recording => add(wav.encode(recording.make(heard)))
-    })
-
-    _ = waiting.swap_remove(output.part)
+    write(output, contents, outputs[i + 1..], edit open_pipes)
   }
 }
 
