@@ -95,8 +95,12 @@ test "a recording that can't be saved is named, after the text and the map" with
 }
 
 test "nothing is recorded once the text or the map has failed" with scenarios {
-  (options, exit_code) =
-    each(("--out missing/a", 1), ("--map missing/a", 1), ("--out a --map a", 2))
+  (options, exit_code) = each(
+    ("--out missing/a", 1),
+    ("--map missing/a", 1),
+    ("--out a --map a", 2),
+    ("--out f --map ./f", 2),
+  )
   with_tool(() => {
     expect run_command("--seed 1 {options} --record night.wav").exit_code == exit_code
     expect read_file("night.wav") is none

@@ -11,7 +11,7 @@ pub fn expected(seed: Int, start: Str = "10:00") -> Text {
 }
 
 test "the sleeve is worded and timed as the owner asked" {
-  seed = each(1, 2, 55, 96, 139, 3831)
+  seed = each(0, 1, 2, 9, 55, 63, 96, 139, 3831)
   expect write(of_seed(seed)) == expected(seed)
 }
 
