@@ -1,9 +1,10 @@
 # Notes
 
 ## Open questions
-- With `--start`, the ticket has the clock simply run later, but on many nights that would put the
-  song after dawn. Rule 1 is kept: on those nights the guitarrón player steps in while there's still
-  time, so the last wrong balconies of the ten o'clock night may be left out. Is that what's wanted?
+- `--map /dev/stdout > f` with no `--out` is refused with code 2, and so is `--record /dev/stdout > f`.
+  They name the file that has just been given the text, and naming a file asks for it to be replaced.
+  But the part could be added after the text, as it is in a pipe, and then nothing would be lost.
+  Does rule 14 mean that it should be?
 
 ## Rules that must always hold
 1. The song reaches the right ears by dawn.
@@ -15,7 +16,8 @@
 5. The band walks along real streets, a block at a time, and never leaves town.
 6. The same seed and start tell the same night, and give the same recording, byte for byte.
 7. Whatever the chronicle or the map says happened, did happen: each figure, and each remark. The
-   narrator's opinions aren't facts.
+   narrator's opinions aren't facts. Finding a landmark "without difficulty", and a neighbor's having
+   "helped" to lead the band back, are opinions.
 8. The recording, the sleeve and the chronicle tell the same night. Every song, voice, block and jam
    is heard once and in order, each track starts at the very sample that the sleeve says, and the
    file stops at `End`.
@@ -67,6 +69,7 @@
 - A serenade's two verses are its two lines. Its words aren't sung on the track, and its length in
   the chronicle, such as Doña Chayo's "three minutes", goes by the town's clock.
 - A block is one stride. Its slippers are those of everyone who was in the street when it began.
+- An option that's given twice takes its last value, and the earlier one isn't checked.
 - A pipe or a device may be given any of the text, the map and the recording, or all three. A
   named pipe stays open until the last of its parts is written, so one reader gets them all.
 - The text is written first, then the map, then the recording, and the first failure ends the run.
