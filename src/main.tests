@@ -12,6 +12,18 @@ test "the same seed tells the same night, and another tells another" with scenar
   })
 }
 
+const chronicles = embed "chronicles/"
+
+test "the owner's chronicles are told word for word" with scenarios {
+  seed = each(1109, 1173)
+  (_, bytes) = chronicles.first_where(((name, _)) => name == "{seed}-at-1158.txt")
+    else panic("no such chronicle")
+  with_tool(() => {
+    expect run_command("--seed {seed} --start 11:58")
+      == CommandResult { stdout: bytes.utf8_lossy() }
+  })
+}
+
 test "--out saves what would have been printed" with scenarios {
   with_tool(() => {
     expect run_command("--seed 7 --out night.txt") == CommandResult {}
@@ -21,7 +33,12 @@ test "--out saves what would have been printed" with scenarios {
 
 test "a bad option exits with 2, and a file that can't be saved with 1" with scenarios {
   with_tool(() => {
-    expect run_command("--seed napkin").exit_code == 2
+    expect run_command("--seed napkin --map night.svg") == CommandResult {
+      exit_code: 2,
+      stderr: "balcony: --seed has to be an integer (see --help)\n",
+    }
+
+    expect read_file("night.svg") is none
     expect run_command("--out nowhere/night.txt") == CommandResult {
       exit_code: 1,
       stderr: "balcony: \"nowhere/night.txt\": no such file or folder\n",
@@ -78,6 +95,13 @@ test "the recording never replaces the text or the map" with scenarios {
     }
 
     expect read_file("both") is some(svg) and svg.starts_with("<svg")
+
+    expect run_command("--seed 2 --sleeve -o both --record both") == CommandResult {
+      exit_code: 2,
+      stderr: "balcony: --record names the sleeve's file, so the recording wasn't saved\n",
+    }
+
+    expect read_file("both") == sleeve.expected(2)
   })
 }
 
@@ -91,6 +115,19 @@ test "a recording that can't be saved is named, after the text and the map" with
       }
 
     expect read_file("night.svg") is some(svg) and svg.starts_with("<svg")
+  })
+}
+
+test "a map that can't be saved is named, after the text" with scenarios {
+  with_tool(() => {
+    expect run_command("--seed 2 --sleeve --map missing/night.svg --record night.wav")
+      == CommandResult {
+        exit_code: 1,
+        stdout: sleeve.expected(2),
+        stderr: "balcony: \"missing/night.svg\": no such file or folder\n",
+      }
+
+    expect read_file("night.wav") is none
   })
 }
 
@@ -108,7 +145,8 @@ test "nothing is recorded once the text or the map has failed" with scenarios {
 }
 
 test "--start gives the owner's track lists" with scenarios {
-  (seed, start) = each((1, "10:00"), (22, "10:07"), (38, "10:30"), (40, "11:00"), (13, "11:40"))
+  (seed, start) =
+    each((1, "10:00"), (22, "10:07"), (38, "10:30"), (40, "11:00"), (13, "11:40"), (4828, "10:04"))
   with_tool(() => {
     expect run_command("--seed {seed} --start {start} --sleeve")
       == CommandResult { stdout: sleeve.expected(seed, start) }
@@ -140,5 +178,20 @@ test "two old files are each replaced by their own part" with scenarios {
     expect run_command("--seed 1 --sleeve --out f --map g") == CommandResult {}
     expect read_file("f") == sleeve.expected(1)
     expect read_file("g") is some(svg) and svg.starts_with("<svg")
+  })
+}
+
+test "options have short names, and a seed may be negative" with scenarios {
+  with_tool(() => {
+    expect run_command("-s -1 --sleeve -m night.svg")
+      == CommandResult { stdout: sleeve.expected(-1) }
+    expect read_file("night.svg") is some(svg) and svg.starts_with("<svg")
+  })
+}
+
+test "an option that's given twice takes its last value" with scenarios {
+  with_tool(() => {
+    expect run_command("--seed 5 --seed 96 --start 25:99 --start 10:30 --sleeve")
+      == CommandResult { stdout: sleeve.expected(96, "10:30") }
   })
 }
