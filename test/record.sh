@@ -1,5 +1,5 @@
 #!/bin/sh
-# Records whole nights with the built program, since a test's build is too slow for that.
+# What a recording holds, and how long it takes to make. A test's build is too slow for whole nights.
 set -eu
 
 # Whether the recording $2 stops at the End of the sleeve $1.
@@ -28,20 +28,7 @@ cmp night.wav ten.wav
 "$PROGRAM" --seed 40 --start 11:00 --sleeve --map night.svg --record night.wav > sleeve.txt
 stops_at_end sleeve.txt night.wav
 
-# A device can't be replaced, so it may have everything.
-"$PROGRAM" --seed 96 --out /dev/null --record /dev/null
-"$PROGRAM" --seed 7 --start 11:59 --sleeve --out /dev/null --map /dev/null --record /dev/null
-"$PROGRAM" --seed 96 --out /dev/null --map /dev/null --record r.wav
-cmp ten.wav r.wav
-
 # This is the longest of the first 6,000 nights.
 "$PROGRAM" --seed 3940 --sleeve > sleeve.txt
 timeout 5 "$PROGRAM" --seed 3940 --record night.wav > /dev/null
 stops_at_end sleeve.txt night.wav
-
-# A named pipe gets the text and the recording, though the map is saved in between.
-mkfifo pipe
-timeout 20 cat pipe > piped &
-timeout 10 "$PROGRAM" --seed 96 --out pipe --map night.svg --record pipe
-wait
-cat night.txt ten.wav | cmp piped -

@@ -1,5 +1,5 @@
 #!/bin/sh
-# Runs the built program, $PROGRAM, in an empty folder.
+# The built program, $PROGRAM, tells and draws a night for any seed.
 set -eu
 
 "$PROGRAM" --seed 7 > printed.txt
