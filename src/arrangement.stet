@@ -2,11 +2,11 @@
 import ./instruments { Note }
 import ./score { Score }
 import ./serenade { Performance, Touch }
+import ./songbook { line_bars }
 import ./tone { Tone }
 import ./touches
 import ./tune { Bar, Chord, Tune, Written }
 
-const line_bars = 4
 const lowest_violin_degree = -7  // In the key of G, this is the open G string.
 
 // Beto goes a third below the tune, or else a sixth or a fourth, to stay in the chord.

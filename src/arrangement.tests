@@ -1,6 +1,6 @@
-import ./commission { love_songs }
 import ./instruments { Instrument }
-import ./serenade { Touch, repertoire }
+import ./serenade { Touch }
+import ./songbook { love_songs, repertoire }
 
 pub fn part(notes: [Note], instrument: Instrument) -> List<Note> {
   notes.filter(note => note.instrument == instrument).sorted_by(note => note.start)

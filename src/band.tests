@@ -1,7 +1,7 @@
-import ./commission { love_songs }
 import ./ear { between, cents_off, expect_clean, silence, strength, volume }
 import ./noises { stride }
-import ./serenade { Touch, repertoire }
+import ./serenade { Touch }
+import ./songbook { love_songs, repertoire }
 
 pub fn heard(played: Performance) -> List<F64> {
   var out = silence(16.0)

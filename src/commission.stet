@@ -1,11 +1,9 @@
 // Who hired whom to sing what to whom. None of this affects where the band goes.
 import random
 import ./neighbors { Pronoun }
-import ./songbook
-import ./tune { Tune }
+import ./songbook { Song, love_songs }
 
 pub data Character { name: Text, pronoun: Pronoun }
-pub data Song { title: Text, tune: Tune, lines: List<Text> }
 
 pub data Commission {
   band: Text,
@@ -68,49 +66,6 @@ const spills: List<Text> = [
   "The barman, who is thorough, then wiped the counter with it.",
   "We then drank to the success of the enterprise, and the napkin had most of mine.",
   "The cantina's roof leaks in only one place. I need not go on.",
-]
-
-pub const love_songs: List<Song> = [
-  Song {
-    title: "The Long Way Round",
-    tune: songbook.long_way_round,
-    lines: [
-      "I have asked for you at every door,",
-      "and been told, at every door, not here.",
-      "There is no place left to be wrong any more,",
-      "so I must, my love, be near.",
-    ],
-  },
-  Song {
-    title: "Before the Roosters",
-    tune: songbook.before_the_roosters,
-    lines: [
-      "The moon has gone home, and the lamp's burning low,",
-      "and I've worn through the soles of my pride.",
-      "There is one thing on earth I am sure that I know,",
-      "and it's sleeping just inside.",
-    ],
-  },
-  Song {
-    title: "No Other Window",
-    tune: songbook.no_other_window,
-    lines: [
-      "There are other windows, I am told,",
-      "and other hands that draw the blind.",
-      "I have stood beneath them in the cold",
-      "with no one else in mind.",
-    ],
-  },
-  Song {
-    title: "What the Water Left",
-    tune: songbook.what_the_water_left,
-    lines: [
-      "I wrote you a letter, the rain read it first,",
-      "and it carried away every line.",
-      "So I've come with what's left, which is only a thirst,",
-      "and your name, and a little of mine.",
-    ],
-  },
 ]
 
 fn one_of<T: Copy>(edit rng: random.Rng, options: [T]) -> T {

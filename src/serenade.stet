@@ -1,9 +1,8 @@
 // The scene under a wrong balcony: the song, the tears, and the habit.
-import ./commission { Song }
 import ./night { Visit }
 import ./portraits
 import ./prose { Pen, time }
-import ./songbook
+import ./songbook { Song, repertoire }
 import ./story { Story }
 
 // What the guitarrón player singles out in a performance.
@@ -156,114 +155,3 @@ fn diagnosis(edit pen: Pen, visit: Visit, earlier: [Visit]) -> Text {
     "I know now that {fault}.",
   ])
 }
-
-// The songs that bring a person to the window. The client's own is saved for the right house.
-pub const repertoire: List<Song> = [
-  Song {
-    title: "Open, If Only an Inch",
-    tune: songbook.only_an_inch,
-    lines: [
-      "I don't ask for the door, I don't ask for the key,",
-      "only leave me the width of a sigh.",
-    ],
-  },
-  Song {
-    title: "The Ungrateful Dove",
-    tune: songbook.ungrateful_dove,
-    lines: [
-      "I fed you all winter, my dove, from my hand,",
-      "and you nest on the roof of my cousin.",
-    ],
-  },
-  Song {
-    title: "Four Walls and Your Absence",
-    tune: songbook.four_walls,
-    lines: ["I have set two cups on the table again,", "and I drink from them both, to be fair."],
-  },
-  Song {
-    title: "Lie to Me Slower",
-    tune: songbook.lie_to_me_slower,
-    lines: [
-      "I know that it's false that you love me, my own,",
-      "but you say it too fast to enjoy.",
-    ],
-  },
-  Song {
-    title: "The Horse Knows the Way",
-    tune: songbook.horse_knows,
-    lines: ["I swore that I'd never come back to your street,", "but nobody swore in the horse."],
-  },
-  Song {
-    title: "Little Green Lime",
-    tune: songbook.little_green_lime,
-    lines: ["So small and so bitter, so hard to get at,", "and nothing tastes right without you."],
-  },
-  Song {
-    title: "I Am Perfectly Well",
-    tune: songbook.perfectly_well,
-    lines: [
-      "I have not thought of you once since the spring,",
-      "as I tell the whole bar every night.",
-    ],
-  },
-  Song {
-    title: "Moon, Mind Your Business",
-    tune: songbook.moon,
-    lines: ["Moon, you have seen me here seven nights running.", "Moon, have you nowhere to be?"],
-  },
-  Song {
-    title: "Bury Me Near the Bus Stop",
-    tune: songbook.bus_stop,
-    lines: [
-      "Lay me down where the six-fifteen passes, my friends,",
-      "for she sometimes gets off with her shopping.",
-    ],
-  },
-  Song {
-    title: "Your Mother Was Right",
-    tune: songbook.your_mother,
-    lines: ["She said I was idle, she said I was poor,", "she said I'd be back. Here I am."],
-  },
-  Song {
-    title: "The Well",
-    tune: songbook.well,
-    lines: ["I let down my heart on a very long rope,", "and I'm listening still for the splash."],
-  },
-  Song {
-    title: "Half a Tortilla",
-    tune: songbook.half_a_tortilla,
-    lines: ["I had little enough, and I tore it in two,", "and I found I had more than before."],
-  },
-  Song {
-    title: "Ashes of Tuesday",
-    tune: songbook.ashes_of_tuesday,
-    lines: [
-      "You left on a Monday. I bore it quite well.",
-      "It's the rest of the week that I mind.",
-    ],
-  },
-  Song {
-    title: "Sleep, Then",
-    tune: songbook.sleep_then,
-    lines: [
-      "If you're dreaming of someone, dream on, I can wait,",
-      "and I hope he is kind, and looks like me.",
-    ],
-  },
-  Song {
-    title: "The Swallow's Forwarding Address",
-    tune: songbook.swallow,
-    lines: [
-      "Every year she comes back to the very same eave.",
-      "Who tells her? And would he tell me?",
-    ],
-  },
-  Song {
-    title: "Rain on the Other Roof",
-    tune: songbook.other_roof,
-    lines: [
-      "It is raining on your house and raining on mine,",
-      "so we still have that much in common.",
-    ],
-  },
-]

@@ -1,5 +1,3 @@
-import ./commission { love_songs }
-import ./serenade { repertoire }
 import ./tune { Bar }
 
 fn degrees(bars: [Bar]) -> List<Int> { bars.flat_map(bar => bar.melody.map(note => note.degree)) }

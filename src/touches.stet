@@ -3,17 +3,17 @@
 import ./instruments { Note }
 import ./score { Pause, Score }
 import ./serenade { Touch }
+import ./songbook { line_bars }
 import ./tune { Tune }
 
 // Places in a serenade, in bars from its start.
-const first_answer = 3.0
-const second_line = 4
-const ninth_bar = 8
+const first_answer = line_bars - 1
+const ninth_bar = 2 * line_bars  // The first after both lines.
 
 // Just after the second line's highest note begins.
 fn summit(tune: Tune) -> F64 {
   var highest = Int.min_value(), at = 0.0
-  for index in second_line..ninth_bar {
+  for index in line_bars..ninth_bar {
     for note in tune.bars[index].melody {
       if note.degree > highest {
         (highest, at) = (note.degree, F64(index) + (F64(note.step) + 0.5) / F64(tune.rhythm.steps))
@@ -27,7 +27,7 @@ fn summit(tune: Tune) -> F64 {
 pub fn pause(tune: Tune, touch: Touch) -> Pause? {
   match touch {
     :high_note => Pause { at: summit(tune), seconds: 2.5 }
-    :breath => Pause { at: F64(second_line), seconds: 0.55 }
+    :breath => Pause { at: F64(line_bars), seconds: 0.55 }
     else => none
   }
 }
@@ -47,7 +47,7 @@ fn hold_high_note(edit score: Score) {
 
 // The trumpet comes in at a whisper, and takes all of the second line to reach full strength.
 fn soften_entrance(edit score: Score) {
-  (from, to) = (score.time_of(first_answer), score.time_of(F64(ninth_bar)))
+  (from, to) = (score.time_of(F64(first_answer)), score.time_of(F64(ninth_bar)))
   for edit note in score.notes {
     if note.instrument is :trumpet {
       note.level *= min(0.08 + (note.start - from) / (to - from), 1.0)

@@ -2,7 +2,8 @@
 import ./arrangement { part }
 import ./band { heard }
 import ./ear { between, pitch_of, strength, volume }
-import ./serenade { Performance, repertoire }
+import ./serenade { Performance }
+import ./songbook { repertoire }
 
 fn remarked(words: Str) -> Performance {
   [touch] = Touch.all.filter(each => each.remark.contains(words)) else panic("not one remark")
