@@ -1,10 +1,9 @@
 // Who plays what in each song.
 import ./instruments { Note }
 import ./score { Score }
-import ./serenade { Performance, Touch }
 import ./songbook { line_bars }
 import ./tone { Tone }
-import ./touches
+import ./touches { Lead, Performance }
 import ./tune { Bar, Chord, Tune, Written }
 
 const lowest_violin_degree = -7  // In the key of G, this is the open G string.
@@ -64,9 +63,6 @@ fn answer(score: Score, index: Int) -> Bar {
 
   Bar { chord, melody }
 }
-
-// Who has the tune for a line.
-type Lead = violins | thirds | beto | trumpet
 
 fn play_line(edit score: Score, line: Int, lead: Lead) {
   last = line_bars * line + line_bars - 1
@@ -137,38 +133,18 @@ fn lead_home(edit score: Score, level: F64) {
   score.play(:trumpet, index, bar, level)
 }
 
-// A track is always 16 seconds, so a performance that lingers somewhere has no time to sign off.
-// It holds its last chord until `holds_until` instead.
-data Plan {
-  first: Lead = :violins,
-  second: Lead = :trumpet,
-  bar_seconds: F64 = 1.4,
-  holds_until: F64? = none,
-}
-
-table plan_for(touch: Touch) -> Plan {
-  :thirds        => Plan { first: :thirds, second: :thirds }
-  :second_violin => Plan { second: :beto }
-  :bell_up       => Plan { first: :trumpet }
-  :slow          => Plan { bar_seconds: 1.62, holds_until: 15.7 }
-  :high_note     => Plan { second: :violins, bar_seconds: 1.32, holds_until: 15.5 }
-  :hanging_chord => Plan { bar_seconds: 1.3, holds_until: 15.85 }
-  :breath        => Plan { bar_seconds: 1.37 }
-  :soft_entrance or :rippling or :bass_run or :flawless or :in_g => Plan {}
-}
-
 pub fn serenade(played: Performance) -> List<Note> {
-  Performance { song, touch } = played
-  plan = plan_for(touch)
+  plan = played.plan()
+  tune = played.song.tune
   var score = Score {
-    tune: if touch is :in_g { Tune { ..song.tune, key: :g } } else { song.tune },
+    tune: Tune { ..tune, key: plan.key else tune.key },
     bar_seconds: plan.bar_seconds,
-    pause: touches.pause(song.tune, touch),
+    pause: plan.pause,
   }
 
   play_line(edit score, 0, plan.first)
   play_line(edit score, 1, plan.second)
-  lead_home(edit score, if touch is :bass_run { 0.25 } else { 0.8 })
+  lead_home(edit score, plan.home_level)
   score.accompany()
   if plan.holds_until is some(until) {
     hold_last_chord(edit score, until)
@@ -176,7 +152,7 @@ pub fn serenade(played: Performance) -> List<Note> {
     sign_off(edit score)
   }
 
-  touches.apply(edit score, touch)
+  plan.alter(edit score)
   score.notes
 }
 

@@ -1,6 +1,6 @@
 import ./instruments { Instrument }
-import ./serenade { Touch }
 import ./songbook { love_songs, repertoire }
+import ./touches { Touch }
 
 pub fn part(notes: [Note], instrument: Instrument) -> List<Note> {
   notes.filter(note => note.instrument == instrument).sorted_by(note => note.start)

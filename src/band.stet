@@ -1,8 +1,8 @@
 // The band, as the street hears it. Each function fills a silent track.
 import ./arrangement
 import ./instruments
-import ./serenade { Performance }
 import ./sound
+import ./touches { Performance }
 import ./tune { Tune }
 import ./voices
 

@@ -1,7 +1,7 @@
 import ./ear { between, cents_off, expect_clean, silence, strength, volume }
 import ./noises { stride }
-import ./serenade { Touch }
 import ./songbook { love_songs, repertoire }
+import ./touches { Touch }
 
 pub fn heard(played: Performance) -> List<F64> {
   var out = silence(16.0)

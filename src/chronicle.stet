@@ -4,8 +4,9 @@ import ./finale
 import ./march
 import ./prologue
 import ./prose { Pen, number, time }
-import ./serenade { Performance }
+import ./serenade
 import ./story { Story }
+import ./touches { Performance }
 
 // The songs are chosen along with the wording, so this is the only record of what was played.
 pub data Chronicle {

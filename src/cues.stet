@@ -4,8 +4,8 @@ import ./neighbors { Neighbor }
 import ./night { Jam, Night, Step, Visit, block_minutes, midnight, serenade_minutes }
 import ./procession { Procession }
 import ./running_order { Heard, heard_in }
-import ./serenade { Performance }
 import ./story { Story }
+import ./touches { Performance }
 
 pub type Voice = neighbor(Neighbor) | low_g
 

@@ -1,8 +1,8 @@
 import ./ear { between, silence, strokes }
 import ./night
-import ./serenade
 import ./songbook
 import ./story { Story }
+import ./touches
 
 test "each cue takes its own stretch of the recording, to the sample" {
   samples = make([:block(5), :bells, :block(5)])
@@ -17,7 +17,7 @@ test "the voices take a second each, in turn" {
 }
 
 test "each song, block and jam is played as it was cued" {
-  played = serenade.Performance { song: songbook.repertoire[1], touch: :in_g }
+  played = touches.Performance { song: songbook.repertoire[1], touch: :in_g }
   tale = Story(1)
   jam = night.Jam { alley: tale.town.alleys[0], heads: 12, woken: [] }
   var muttering = silence(2.0), finale = silence(32.0)

@@ -3,7 +3,7 @@
 import ./cues { Cue, Voice }
 import ./neighbors { Neighbor }
 import ./night { Jam, Night, Step, Visit }
-import ./serenade { Performance }
+import ./touches { Performance }
 
 // In samples, of which there are 22,050 to a second.
 pub spec fn length_of(cue: Cue) -> Int {

@@ -4,24 +4,7 @@ import ./portraits
 import ./prose { Pen, time }
 import ./songbook { Song, repertoire }
 import ./story { Story }
-
-// What the guitarrón player singles out in a performance.
-pub table Touch | remark: Str {
-  soft_entrance | "Chema's entrance was so soft that it seemed to have been there already."
-  thirds        | "The violins went up in thirds, like two swallows with one idea."
-  slow          | "We took it slowly, and I have never heard it better done."
-  high_note     | "Don Refugio held the high note until a dog three streets away gave up in admiration."
-  rippling      | "La Nena's vihuela ran underneath it all like water under a bridge."
-  bass_run      | "There is a run for the guitarrón in the ninth bar. I do not wish to boast."
-  breath        | "We breathed together, as we do, and the whole street leaned in."
-  second_violin | "Beto took the second verse, and for once sounded as if something had happened to him."
-  flawless      | "It was flawless. I mention this only because it was the one thing that was."
-  in_g          | "We played it in G, which is a key that forgives everybody."
-  hanging_chord | "The last chord hung in the street so long that we could have walked off and left it."
-  bell_up       | "Chema pointed the bell at the stars, and they had nothing to add."
-}
-
-pub data Performance { song: Song, touch: Touch }
+import ./touches { Performance, Touch }
 
 // Tells of the serenade in `tale.night.visits[index]`, and returns what it says was played.
 pub fn write(edit pen: Pen, tale: Story, index: Int) -> Performance {

@@ -1,14 +1,74 @@
-// Alters a serenade's score so that the chronicle's remark about it can be heard. Who leads, the
-// key and the pace are settled before this, in arrangement.stet.
+// The ways to play a serenade: what the chronicle says of each, and what makes that true.
 import ./instruments { Note }
 import ./score { Pause, Score }
-import ./serenade { Touch }
-import ./songbook { line_bars }
-import ./tune { Tune }
+import ./songbook { Song, line_bars }
+import ./tune { Key, Tune }
+
+// What the guitarrón player singles out in a performance.
+pub table Touch | remark: Str {
+  soft_entrance | "Chema's entrance was so soft that it seemed to have been there already."
+  thirds        | "The violins went up in thirds, like two swallows with one idea."
+  slow          | "We took it slowly, and I have never heard it better done."
+  high_note     | "Don Refugio held the high note until a dog three streets away gave up in admiration."
+  rippling      | "La Nena's vihuela ran underneath it all like water under a bridge."
+  bass_run      | "There is a run for the guitarrón in the ninth bar. I do not wish to boast."
+  breath        | "We breathed together, as we do, and the whole street leaned in."
+  second_violin | "Beto took the second verse, and for once sounded as if something had happened to him."
+  flawless      | "It was flawless. I mention this only because it was the one thing that was."
+  in_g          | "We played it in G, which is a key that forgives everybody."
+  hanging_chord | "The last chord hung in the street so long that we could have walked off and left it."
+  bell_up       | "Chema pointed the bell at the stars, and they had nothing to add."
+}
+
+pub data Performance { song: Song, touch: Touch }
+
+// Who has the tune for a line.
+pub type Lead = violins | thirds | beto | trumpet
+
+// All that a touch can change. The defaults are the usual way to play.
+pub data Plan {
+  first: Lead = :violins,
+  second: Lead = :trumpet,
+  key: Key? = none,  // In place of the tune's own.
+  bar_seconds: F64 = 1.4,
+  pause: Pause? = none,
+  home_level: F64 = 0.8,  // How loud the tune is in the bar that leads home.
+  // A track is always 16 seconds, so a performance that lingers somewhere has no time to sign off.
+  // It holds its last chord until this second instead.
+  holds_until: F64? = none,
+  alter: fn(edit Score) = leave_alone,  // What's done to the score once it's all written.
+}
+
+pub fn Performance.plan(self) -> Plan {
+  match @touch {
+    :soft_entrance => Plan { alter: soften_entrance }
+    :thirds => Plan { first: :thirds, second: :thirds }
+    :slow => Plan { bar_seconds: 1.62, holds_until: 15.7 }
+    :high_note => Plan {
+      second: :violins,
+      bar_seconds: 1.32,
+      pause: Pause { at: summit(@song.tune), seconds: high_note_seconds },
+      holds_until: 15.5,
+      alter: hold_high_note,
+    }
+    :rippling => Plan { alter: ripple }
+    :bass_run => Plan { home_level: 0.25, alter: run_in_ninth_bar }
+    :breath => Plan { bar_seconds: 1.37, pause: Pause { at: F64(line_bars), seconds: 0.55 } }
+    :second_violin => Plan { second: :beto }
+    :flawless => Plan {}
+    :in_g => Plan { key: :g }
+    :hanging_chord => Plan { bar_seconds: 1.3, holds_until: 15.85 }
+    :bell_up => Plan { first: :trumpet, alter: point_at_stars }
+  }
+}
+
+fn leave_alone(edit _score: Score) {}
 
 // Places in a serenade, in bars from its start.
 const first_answer = line_bars - 1
 const ninth_bar = 2 * line_bars  // The first after both lines.
+
+const high_note_seconds = 2.5
 
 // Just after the second line's highest note begins.
 fn summit(tune: Tune) -> F64 {
@@ -24,19 +84,12 @@ fn summit(tune: Tune) -> F64 {
   at
 }
 
-pub fn pause(tune: Tune, touch: Touch) -> Pause? {
-  match touch {
-    :high_note => Pause { at: summit(tune), seconds: 2.5 }
-    :breath => Pause { at: F64(line_bars), seconds: 0.55 }
-    else => none
-  }
-}
-
 fn is_sounding(note: Note, time: F64) -> Bool { note.start < time < note.start + note.seconds }
 
 // Beto leaves him to it. In the lower keys he takes it up an octave, to be worth the dog's while.
 fn hold_high_note(edit score: Score) {
-  time = score.time_of(summit(score.tune)) - 1.0
+  // The band reaches the summit as its pause ends. Halfway through that, only held notes sound.
+  time = score.time_of(summit(score.tune)) - high_note_seconds / 2.0
   score.notes.retain(note => not (note.instrument is :second_violin and is_sounding(note, time)))
   for edit note in score.notes {
     if note.instrument is :first_violin and is_sounding(note, time) and note.pitch < 79 {
@@ -94,16 +147,5 @@ fn point_at_stars(edit score: Score) {
     if note.instrument is :trumpet and note.start >= last_bar {
       note = Note { ..note, pitch: note.pitch + 12, level: 1.0 }
     }
-  }
-}
-
-pub fn apply(edit score: Score, touch: Touch) {
-  match touch {
-    :high_note => hold_high_note(edit score)
-    :soft_entrance => soften_entrance(edit score)
-    :rippling => ripple(edit score)
-    :bass_run => run_in_ninth_bar(edit score)
-    :bell_up => point_at_stars(edit score)
-    :thirds | :slow | :breath | :second_violin | :flawless | :in_g | :hanging_chord => {}
   }
 }

@@ -2,7 +2,6 @@
 import ./arrangement { part }
 import ./band { heard }
 import ./ear { between, pitch_of, strength, volume }
-import ./serenade { Performance }
 import ./songbook { repertoire }
 
 fn remarked(words: Str) -> Performance {
