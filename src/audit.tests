@@ -1,8 +1,9 @@
 // Checks the figures that a chronicle prints against a replay of its night.
+import ./chapters { ledger_in, on_one_line, paragraphs_in, time_and_place }
 import ./night { Start }
 import ./prose { counted, number, time }
-import ./reader { Heard, Quirk, place_of, sign_of, ways }
-import ./replay { Replay, Stop, on_one_line }
+import ./reader { Heard, Quirk, sign_of, ways }
+import ./replay { Replay, Stop }
 
 pub table margin_note(quirk: Quirk) -> Str {
   :sides    => "swaps left and right"
@@ -14,33 +15,18 @@ pub table margin_note(quirk: Quirk) -> Str {
   :less     => "takes one off first"
 }
 
-fn side(way: Heard) -> Str {
-  if way.turn == 1 { "right" } else { "left" }
-}
-
-fn cells(way: Heard) -> List<Text> {
-  [place_of(way.sign), "{way.first}", ways[way.way], side(way), "{way.second}"]
-}
-
-fn whole_row(name: Str, way: Heard) -> Text { "{name} {cells(way).join(" ")}" }
+fn whole_row(name: Str, way: Heard) -> Text { "{name} {way.cells().join(" ")}" }
 
 fn changed_row(who: Str, quirk: Quirk, before: Heard, after: Heard) -> Text {
-  (was, now) = (cells(before), cells(after))
+  (was, now) = (before.cells(), after.cells())
   shown: List<Text> = List.filled_by(5, i => if now[i] == was[i] { "." } else { now[i] })
   "{who} {shown.join(" ")} {if before == after { "(no objection)" } else { margin_note(quirk) }}"
-}
-
-// The ledger's rows, below its column headings.
-fn Stop.ledger(self) -> List<Text> {
-  table = @chapter.split_text("\n\n").first_where(block => block.contains("  What was meant"))
-    else panic("no ledger")
-  table.lines()[1..].map(on_one_line)
 }
 
 // Only the ledger says what was meant.
 pub fn meant_at(stop: Stop) -> Heard {
   [_, _, _, from, first, way, turn, second] =
-    stop.ledger()[0].words().list() else panic("not a whole row")
+    ledger_in(stop.chapter)[0].words().list() else panic("not a whole row")
   Heard {
     sign: sign_of(from),
     first: first.to_int() else panic("not a count"),
@@ -85,7 +71,7 @@ test "each ledger shows who changed what, in order, and nothing else" (seed: Int
     if stop.planted is some(planted) { rows.push(whole_row("What I said", planted)) }
     rows += stop.amendments.map(turn => changed_row(turn.who, turn.quirk, turn.before, turn.after))
     rows.push(whole_row("What we did", stop.followed))
-    expect stop.ledger() == rows
+    expect ledger_in(stop.chapter) == rows
   }
 }
 
@@ -94,20 +80,18 @@ test "each heading gives the time and the corner that the walking leads to" (
   start: Start,
 ) {
   night = Replay(seed, start)
-  expect night.chapters[1].lines()[1] == "{time(start)}, at the cantina"
+  expect time_and_place(night.chapters.napkin) == "{time(start)}, at the cantina"
   for i, stop in night.stops {
     expect stop.chapter.lines()[0] == "WRONG BALCONY NUMBER {number(i + 1).upper_ascii()}"
-    expect stop.chapter.lines()[1] == "{time(stop.arrived)}, at {night.atlas.name(stop.home)}"
-    expect stop.chapter.split_text("\n\n")
-      .map(on_one_line)
-      .any(
-        paragraph => paragraph.contains("{stop.resident.title}, {stop.resident.trade}")
-          or paragraph.contains("{stop.resident.title} wept again")
-      )
+    expect time_and_place(stop.chapter) == "{time(stop.arrived)}, at {night.atlas.name(stop.home)}"
+    expect paragraphs_in(stop.chapter).any(
+      paragraph => paragraph.contains("{stop.resident.title}, {stop.resident.trade}")
+        or paragraph.contains("{stop.resident.title} wept again")
+    )
   }
 
   expect night.here == night.atlas.mark("*") and night.clock + 5 <= 8 * 60
-  expect night.chapters[night.chapters.size - 2].lines()[1]
+  expect time_and_place(night.chapters.right_balcony)
     == "{time(night.clock)}, at {night.atlas.name(night.here)}"
 }
 
@@ -116,9 +100,7 @@ test "the roll says when and why everyone came down, and how many they were" (
   start: Start,
 ) {
   night = Replay(seed, start)
-  rows = night.chapters[night.chapters.size - 1].lines()
-    .filter(line => line.starts_with("  "))
-    .map(on_one_line)
+  rows = night.chapters.roll_rows()
   expect rows.size == night.roll.size + 2 and rows.last() == "All present {night.heads()}"
   for i, joiner in night.roll {
     expect rows[i + 1].starts_with("{time(joiner.minute)} {joiner.who} {joiner.why} ")
@@ -130,9 +112,9 @@ test "the opening and the farewell count the blocks that were walked" (seed: Int
   night = Replay(seed, start)
   walked = night.opening.size + night.stops.sum(stop => stop.paces().size)
   direct = night.atlas.mark("C").blocks_to(night.atlas.mark("*"))
-  expect on_one_line(night.chapters[1])
+  expect on_one_line(night.chapters.napkin)
     .contains("We took {counted(night.opening.size, "block")} to")
-  expect on_one_line(night.chapters[night.chapters.size - 1]).contains(
+  expect on_one_line(night.chapters.roll).contains(
     "walked {counted(walked, "block")} to reach the house, which is {number(direct)} from"
   )
 }

@@ -14,8 +14,6 @@ pub data Chronicle {
   performances: List<Performance>,  // One for each wrong balcony.
 }
 
-pub fn write(tale: Story) -> Text { compose(tale).text }
-
 pub fn compose(tale: Story) -> Chronicle uses nothing {
   var pen = Pen(tale.seed), gossip = Gossip {}, performances = List<Performance>()
   prologue.write(edit pen, tale)

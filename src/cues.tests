@@ -1,4 +1,5 @@
 // Holds the cues against a replay of the night from its text, a minute at a time.
+import ./chapters { song_title_in }
 import ./chronicle
 import ./night { Start }
 import ./replay { Pace, Replay, Stop }
@@ -39,13 +40,8 @@ fn Listener.follow(edit self, night: Replay, paces: [Pace]) {
   }
 }
 
-// The title above a chapter's verse, in its quotes.
-fn title_in(chapter: Str) -> Str {
-  (chapter.lines().first_where(line => line.starts_with("      \"")) else panic("no song")).trim()
-}
-
 fn Listener.attend(edit self, stop: Stop) {
-  @hear("{title_in(stop.chapter)} to {stop.resident.title}", 22)
+  @hear("{song_title_in(stop.chapter)} to {stop.resident.title}", 22)
   var speakers: List<Text> = [stop.resident.title]
   if stop.planted is not none { speakers.push("G") }
   @hear((speakers + stop.amendments.map(turn => turn.who)).join(", "), 2 * stop.amendments.size)
@@ -60,7 +56,7 @@ fn check_cues(seed: Int, start: Start = 0) {
     listener.follow(night, stop.paces())
   }
 
-  song = title_in(night.chapters[night.chapters.size - 2])
+  song = song_title_in(night.chapters.right_balcony)
   listener.hear("{song} to {night.tale.commission.sweetheart.name}", 5)
   expect of_seed(seed, start).map(describe) == listener.heard
 }

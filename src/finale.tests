@@ -1,9 +1,10 @@
 // Holds what the ending says against a replay of the night.
 import ./audit { meant_at }
+import ./chapters { on_one_line, paragraphs_in }
 import ./night { Start }
-import ./replay { Replay, on_one_line }
+import ./replay { Replay }
 
-fn last_scene(night: Replay) -> Text { on_one_line(night.chapters[night.chapters.size - 2]) }
+fn last_scene(night: Replay) -> Text { on_one_line(night.chapters.right_balcony) }
 
 fn check_arrival(night: Replay) {
   scene = last_scene(night)
@@ -47,9 +48,7 @@ fn check_figures(night: Replay) {
 // Whether one paragraph of the story so far has all of these.
 fn was_told(night: Replay, phrases: [Str]) -> Bool {
   night.stops.any(stop => {
-    stop.chapter.split_text("\n\n")
-      .map(on_one_line)
-      .any(paragraph => phrases.all(phrase => paragraph.contains(phrase)))
+    paragraphs_in(stop.chapter).any(paragraph => phrases.all(phrase => paragraph.contains(phrase)))
   })
 }
 

@@ -1,17 +1,16 @@
 // Boils the telling of each walk down to its facts, and compares those with a replay of the night.
 // The facts are picked out by names and numbers, so a new wording is checked like the rest.
+import ./chapters { after, on_one_line, walk_in }
 import ./night { Start }
 import ./reader { place_of, ways }
-import ./replay { Pace, Replay, Stop, on_one_line }
+import ./replay { Pace, Replay, Stop }
 
 const walls: List<Text> = ["cemetery", "railway", "river", "agave"]  // Clockwise from north.
 
 const numbers: Map<Text, Int> = Map.of_pairs(List.filled_by(100, n => (number(n), n)))
 
-// Everything after the ledger.
 pub fn sentences_of_walk(stop: Stop) -> List<Text> {
-  paragraphs = reader.after(reader.after(stop.chapter, "  What we did"), "\n\n")
-  on_one_line(paragraphs).split_text(". ").map(sentence => "{sentence}")
+  walk_in(stop.chapter).split_text(". ").map(sentence => "{sentence}")
 }
 
 // The words that `is_wanted`, and all the numbers, in the order that they come.
@@ -152,7 +151,7 @@ fn true_facts(night: Replay, stop: Stop) -> List<Text> {
 
 // Nothing can happen on the way to the first balcony but midnight.
 fn check_opening(night: Replay) {
-  told = reader.after(on_one_line(night.chapters[1]), " to get there,")
+  told = after(on_one_line(night.chapters.napkin), " to get there,")
     .split_text(". ")
     .filter_map(sentence => told_fact(night, sentence))
   expect told == night.opening
@@ -193,11 +192,11 @@ test "so are those of the first three hundred nights, where the rarer wordings t
 test "midnight is told once, whether it's before, on or after reaching the first balcony" {
   night = Replay(each(0..6), each(110..120))
   check_walks(night)
-  expect on_one_line(night.chapters.join(" ")).count("The church struck midnight") == 1
+  expect on_one_line(night.chapters.all().join(" ")).count("The church struck midnight") == 1
 }
 
 test "on night 219 midnight doesn't strike at a corner that's only reached at 12:01" {
-  text = on_one_line(Replay(219).chapters.join(" "))
+  text = on_one_line(Replay(219).chapters.all().join(" "))
   expect text.contains("12:01, at Paciencia and Naranjos")
   expect not text.contains("midnight while we were at Paciencia and Naranjos")
 }

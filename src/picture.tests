@@ -1,6 +1,7 @@
 import ./audit
+import ./chapters { after }
 import ./night { Start }
-import ./reader { Spot, after }
+import ./reader { Spot }
 import ./replay { Pace, Replay }
 
 test "a walk is drawn through each corner that it passes" {

@@ -1,6 +1,7 @@
 // An attentive reader, who has nothing but the printed chronicle. It reads the map, learns each
 // habit from the prose, listens to the directions, and says where the band will end up. It skips
 // the ledgers and the walks, which audit.tests checks, and shares no code with the simulation.
+import ./chapters { Chapters, after, on_one_line, time_and_place }
 import ./chronicle
 import ./night { Start }
 import ./story { Story }
@@ -40,6 +41,12 @@ pub fn read_map(chapter: Str) -> Atlas {
   atlas
 }
 
+// The napkin gives the avenue, and the leader takes it from the top.
+pub fn Atlas.first_balcony(self, napkin: Str) -> Spot {
+  avenue = after(napkin, "Avenida ").cut(',').0
+  Spot { x: @avenues.find(avenue) else panic("no such avenue"), y: 0 }
+}
+
 pub fn Spot.blocks_to(self, other: Spot) -> Int { (@x - other.x).abs() + (@y - other.y).abs() }
 
 pub fn Atlas.mark(self, sign: Str) -> Spot { @marks.get(sign) else panic("not on the map") }
@@ -58,8 +65,6 @@ fn read_count(text: Str) -> Int {
   numbers.find_where(word => text.starts_with("{word} block")) else panic("not a count")
 }
 
-pub fn after(text: Str, cue: Str) -> Str { text.cut_text(cue).1 else panic("a cue is missing") }
-
 pub const ways: List<Text> = ["north", "east", "south", "west"]
 
 // How the map marks the landmark with this name.
@@ -74,8 +79,14 @@ pub table place_of(sign: Str) -> Str {
   else => "dentist's"
 }
 
+// The directions' five parts, as a ledger has them.
+pub fn Heard.cells(self) -> List<Text> {
+  side = if @turn == 1 { "right" } else { "left" }
+  [place_of(@sign), "{@first}", ways[@way], side, "{@second}"]
+}
+
 // Reads "church, two blocks north, turn left, and one block".
-pub fn read_directions(text: Str) -> Heard {
+fn read_directions(text: Str) -> Heard {
   [place, first, turn, second, ..] = text.split_text(", ") else panic("too short")
   Heard {
     sign: sign_of(place),
@@ -94,6 +105,17 @@ pub table Quirk | cue: Str {
   numbers       | "each in the other's place"
   more          | "adds one block after the turn"
   less          | "takes off one block before the turn"
+}
+
+// What a wrong balcony's chapter tells the reader. `planted` is the guitarrón player's suggestion.
+pub data Advice { quirk: Quirk, said: Heard, planted: Heard? }
+
+// The habit has to be explained before the directions are given.
+pub fn read_advice(chapter: Str) -> Advice {
+  (before, some(spoken)) = on_one_line(chapter).cut_text("\"From the ") else panic("no directions")
+  [quirk] = Quirk.all.filter(each => before.contains(each.cue)) else panic("not one habit")
+  planted = spoken.cut_text("surely it's from the ").1.map(read_directions)
+  Advice { quirk, said: read_directions(spoken), planted }
 }
 
 pub fn Heard.suffer(edit self, quirk: Quirk) {
@@ -130,22 +152,17 @@ pub fn Atlas.destination(self, heard: Heard) -> Spot {
 }
 
 test "an attentive reader can foresee every balcony" (seed: Int, start: Start) {
-  text = chronicle.write(Story(seed).starting_at(start))
-  chapters = text.split_text("\n\n\n")
-  atlas = read_map(chapters[1])
-  napkin = after(chapters[1], "Avenida ").cut(',').0
-  var foreseen: Text = "{napkin} and {atlas.calles[0]}"
+  printed = Chapters(chronicle.compose(Story(seed).starting_at(start)).text)
+  atlas = read_map(printed.napkin)
+  var foreseen = atlas.name(atlas.first_balcony(printed.napkin))
   var helpers = Map<Text, Quirk>()  // By the corner that they live on.
 
-  for chapter in chapters[2..chapters.size - 2] {
-    home = after(chapter.lines()[1], ", at ")
+  for chapter in printed.wrong_balconies {
+    home = after(time_and_place(chapter), ", at ")
     expect home == foreseen
 
-    // The habit has to be explained before the directions are given.
-    words = chapter.words().list().join(" ")
-    (before, some(spoken)) = words.cut_text("\"From the ") else panic("no directions")
-    [quirk] = Quirk.all.filter(each => before.contains(each.cue)) else panic("not one habit")
-    var heard = read_directions(spoken.cut_text("surely it's from the ").1 else spoken)
+    Advice { quirk, said, planted } = read_advice(chapter)
+    var heard = planted else said
     for corner, habit in helpers {
       if corner != home { heard.suffer(habit) }
     }
@@ -155,5 +172,5 @@ test "an attentive reader can foresee every balcony" (seed: Int, start: Start) {
   }
 
   expect foreseen == atlas.name(atlas.marks.get("*") else panic("no right balcony"))
-  expect chapters[chapters.size - 2].lines()[1].ends_with(", at {foreseen}")
+  expect time_and_place(printed.right_balcony).ends_with(", at {foreseen}")
 }

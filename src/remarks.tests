@@ -1,12 +1,13 @@
 // Holds each remark that states a fact against a replay of the night. A new remark of that kind
 // needs a row here.
 import ./audit { meant_at }
+import ./chapters { on_one_line, paragraphs_in }
 import ./march
 import ./neighbors
 import ./night { Start, left_to_the_helpers }
 import ./prose { counted, number, time }
-import ./reader { Heard, ways }
-import ./replay { Replay, Stop, Turn, on_one_line }
+import ./reader { ways }
+import ./replay { Replay, Stop, Turn }
 
 // The remarks at a wrong balcony, each by some words that only it has.
 table Remark       | cue: Str {
@@ -53,18 +54,14 @@ fn Stop.turns(self) -> List<Turn> {
   [slip].list() + @amendments
 }
 
-fn parts(way: Heard) -> List<Text> {
-  [way.sign, "{way.first}", "{way.way}", "{way.turn}", "{way.second}"]
-}
-
 fn Turn.touched(self) -> List<Int> {
-  List.filled_by(5, i => i).filter(i => parts(@before)[i] != parts(@after)[i])
+  List.filled_by(5, i => i).filter(i => @before.cells()[i] != @after.cells()[i])
 }
 
 // Whether `mender` put back just what `culprit` had put wrong, with nobody touching it in between.
 fn Stop.has_cancellation(self, culprit: Str, mender: Str) -> Bool {
   turns = @turns()
-  meant = parts(meant_at(self))
+  meant = meant_at(self).cells()
   first = turns.find_where(turn => turn.who == culprit) else return false
   last = turns.find_where(turn => turn.who == mender) else return false
   touched = turns[first].touched()
@@ -72,7 +69,7 @@ fn Stop.has_cancellation(self, culprit: Str, mender: Str) -> Bool {
     and not touched.is_empty()
     and turns[last].touched() == touched
     and turns[first + 1..last].all(turn => turn.touched().all(i => not touched.has(i)))
-    and touched.all(i => parts(turns[first].before)[i] == meant[i] == parts(turns[last].after)[i])
+    and touched.all(i => turns[first].before.cells()[i] == meant[i] == turns[last].after.cells()[i])
 }
 
 // The helpers who change something for the first time tonight.
@@ -151,7 +148,7 @@ fn Remark.is_true(self, paragraph: Str, night: Replay, index: Int) -> Bool {
 fn judge(night: Replay) -> (Set<Remark>, List<Text>) {
   var made = Set<Remark>(), lies = List<Text>()
   for index, stop in night.stops {
-    for paragraph in stop.chapter.split_text("\n\n").map(on_one_line) {
+    for paragraph in paragraphs_in(stop.chapter) {
       for remark in Remark.all.filter(each => paragraph.contains(each.cue)) {
         made.add(remark)
         if not remark.is_true(paragraph, night, index) {
@@ -226,17 +223,14 @@ test "a helper's first correction is quoted, with what it did" (seed: Int, start
 }
 
 fn check_repeated_jams(night: Replay) {
-  var jammed = List<Text>()
   for stop in night.stops {
-    walk_began = jammed.size
+    var jammed = List<Text>()
     for sentence in march.sentences_of_walk(stop) {
       lower = sentence.lower_ascii()
       alley = night.tale.town.alleys.first_where(each => lower.contains(each.name.lower_ascii()))
         else continue
-      is_told_as_repeat =
-        [" again", "once more", "second time", "back into"].any(cue => lower.contains(cue))
-      expect is_told_as_repeat == jammed[walk_began..].has(alley.name)
-      if lower.contains("second time") { expect jammed.count(name => name == alley.name) == 1 }
+      is_told_as_repeat = [" again", "once more", "back into"].any(cue => lower.contains(cue))
+      expect is_told_as_repeat == jammed.has(alley.name)
       jammed.push(alley.name)
     }
   }

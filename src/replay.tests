@@ -1,10 +1,11 @@
 // A plain model of the night, for tests to hold the chronicle and the picture against. It works
 // everything out from the printed map, the habits as described and the directions as spoken. All
 // that it takes from the town is the names that the map has no room for.
+import ./chapters { Chapters }
 import ./chronicle
 import ./neighbors { Neighbor }
 import ./night { Start }
-import ./reader { Atlas, Heard, Quirk, Spot, after, pace, read_directions, read_map }
+import ./reader { Advice, Atlas, Heard, Quirk, Spot, pace, read_advice, read_map }
 import ./story { Story }
 import ./streets { Corner }
 
@@ -40,7 +41,7 @@ pub fn Stop.paces(self) -> List<Pace> { @approach + @first + @second }
 
 pub data Replay {
   tale: Story,
-  chapters: List<Text>,  // The title, the napkin, each wrong balcony, the right one and the roll.
+  chapters: Chapters,
   atlas: Atlas,
   here: Spot,
   start: Int,
@@ -50,8 +51,6 @@ pub data Replay {
   roll: List<Joiner>,
   bells: Spot? = none,  // Where the band was at midnight.
 }
-
-pub fn on_one_line(text: Str) -> Text { text.words().list().join(" ") }
 
 fn Replay.resident(self, spot: Spot) -> Neighbor { @tale.town.neighbors[spot.y * 6 + spot.x] }
 
@@ -152,11 +151,8 @@ fn pass_round(earlier: [Stop], giver: Neighbor, heard: Heard) -> List<Turn> {
 }
 
 fn Replay.serenade(edit self, chapter: Str) {
-  (before, some(spoken)) = on_one_line(chapter).cut_text("\"From the ") else panic("no directions")
-  [quirk] = Quirk.all.filter(each => before.contains(each.cue)) else panic("not one habit")
+  Advice { quirk, said, planted } = read_advice(chapter)
   resident = @resident(@here)
-  said = read_directions(spoken)
-  planted = spoken.cut_text("surely it's from the ").1.map(read_directions)
   amendments = pass_round(@stops, resident, planted else said)
   followed = amendments.last()?.after else planted else said
 
@@ -194,16 +190,14 @@ pub const third_visits: List<(Int, Start)> = [(4828, 4), (16963, 2), (75540, 8),
 
 pub fn Replay.new(seed: Int, start: Start = 0) -> Replay {
   tale = Story(seed).starting_at(start)
-  chapters = chronicle.write(tale).split_text("\n\n\n").map(part => "{part}")
-  atlas = read_map(chapters[1])
-  avenue = after(chapters[1], "Avenida ").cut(',').0
-  top = Spot { x: atlas.avenues.find(avenue) else panic("no such avenue"), y: 0 }
+  printed = Chapters(chronicle.compose(tale).text)
+  atlas = read_map(printed.napkin)
 
   band = Joiner { minute: start, who: "The band", why: "paid", heads: 5 }
   here = atlas.mark("C")
-  var replay = Replay { tale, chapters, atlas, here, start, clock: start, roll: [band] }
-  opening = replay.go_to(top)
+  var replay = Replay { tale, chapters: printed, atlas, here, start, clock: start, roll: [band] }
+  opening = replay.go_to(atlas.first_balcony(printed.napkin))
   replay.opening = opening
-  for chapter in chapters[2..chapters.size - 2] { replay.serenade(chapter) }
+  for chapter in printed.wrong_balconies { replay.serenade(chapter) }
   replay
 }

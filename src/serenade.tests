@@ -1,10 +1,11 @@
 // Holds what's said under a wrong balcony against what the band played there.
 import ./arrangement { part }
+import ./chapters { on_one_line, scene_in }
 import ./chronicle
 import ./instruments { Note }
 import ./neighbors { Neighbor }
 import ./night { Start }
-import ./replay { Replay, on_one_line }
+import ./replay { Replay }
 import ./tune { Rhythm }
 
 // Words for what a listener could check. A scene may only use one as part of a Report.
@@ -49,14 +50,6 @@ fn Report.is_true(self, played: Performance) -> Bool {
   }
 }
 
-// A chapter as far as its ledger, without the song's own words or the touch.
-fn rest_of_scene(chapter: Str, played: Performance) -> Text {
-  blocks = chapter.split_text("\n\n")
-  ledger = blocks.find_where(block => block.contains("  What was meant")) else panic("no ledger")
-  told = blocks[..ledger].filter(block => not block.starts_with("      \""))
-  on_one_line(told.join(" ")).replace(played.touch.remark, "")
-}
-
 fn words_in(text: Str) -> List<Text> {
   breaks = ascii_set(" \n.,:;?!\"()")
   text.lower_ascii().split_in(breaks).filter(word => not word.is_empty()).map(word => "{word}")
@@ -68,7 +61,7 @@ fn misreports(night: Replay) -> List<Text> {
   var faults = List<Text>()
   for index, played in chronicle.compose(night.tale).performances {
     place = "night {night.tale.seed}, balcony {index + 1}"
-    var rest = rest_of_scene(night.stops[index].chapter, played)
+    var rest = scene_in(night.stops[index].chapter).replace(played.touch.remark, "")
     for report in Report.all {
       if rest.contains(report.cue) and not report.is_true(played) {
         faults.push("{place}: {report} is false")
