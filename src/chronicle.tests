@@ -31,7 +31,7 @@ test "each wrong balcony has its tears and its habit, and no song is played twic
     tears = if visit.found is :already_serenaded {
       "{visit.neighbor.title} wept again"
     } else {
-      on_one_line(portraits.of(visit.neighbor).tears_at(performances[index].song.tune.rhythm))
+      on_one_line(portraits.of(visit.neighbor, performances[index].song.tune.rhythm).tears)
     }
 
     expect chapter.contains(tears) and chapter.contains(portraits.rule(visit.neighbor.habit))

@@ -179,68 +179,76 @@ fn Gossip.is_feuding(self, one: Neighbor, other: Neighbor) -> Bool {
   @grudges.any(grudge => [one, other].has(grudge.holder) and [one, other].has(grudge.against))
 }
 
+// Finds a cause for a new grudge, and remembers it for the finale.
+fn Gossip.add_grudge(edit self, edit pen: Pen, holder: Neighbor, against: Neighbor) -> Grudge {
+  grudge = Grudge { holder, against, cause: pen.pick("grievance", grievances) }
+  @grudges.push(grudge)
+  grudge
+}
+
 // Tells of a grudge that's new to the reader, between two whose errors cancel if there are any.
 fn quarrel(edit pen: Pen, edit gossip: Gossip, visit: Visit) -> Text {
-  fresh = ledger.cancellations(visit)
-    .filter(each => { not gossip.is_feuding(each.change.who, each.culprit) })
-
-  if fresh.last() is some(cancellation) {
-    holder = cancellation.change.who.title
-    culprit = cancellation.culprit.title
-    cause = pen.pick("grievance", grievances)
-    gossip.grudges.push(Grudge {
-      holder: cancellation.change.who,
-      against: cancellation.culprit,
-      cause,
-    })
-
-    return pen.pick("cancellation", [
-      """
-        {holder} happened to undo the damage done by {culprit}. The two have not agreed on anything
-        since the matter of {cause}, and it was good to see this put to use.
-        """,
-      """
-        You will see that {culprit} and {holder} cancel out. They have been doing so for years, on
-        account of {cause}.
-        """,
-      """
-        Between {holder} and {culprit} lies the question of {cause}. Whatever one says, the other
-        unsays, and this time it left something correct.
-        """,
-      """
-        {holder}, who has never forgiven {culprit} in the matter of {cause},
-          seized the chance to contradict, and
-        was accidentally right.
-        """,
-      """
-        Two wrongs do make a right, provided that they are {culprit} and {holder}. I am told that it
-        goes back to {cause}.
-        """,
-    ])
+  cancellations = ledger.cancellations(visit)
+  fresh = cancellations.last_where(each => not gossip.is_feuding(each.change.who, each.culprit))
+  if fresh is some(cancellation) {
+    grudge = gossip.add_grudge(edit pen, cancellation.change.who, cancellation.culprit)
+    return useful_grudge(edit pen, grudge)
   }
 
   // Otherwise the latest arrival has a history with the one before, about every other time.
   latest = visit.amendments[visit.amendments.size - 1].helper
   if visit.amendments.size % 2 == 0 or gossip.is_feuding(latest, visit.neighbor) { return "" }
 
-  cause = pen.pick("grievance", grievances)
-  gossip.grudges.push(Grudge { holder: latest, against: visit.neighbor, cause })
+  grudge = gossip.add_grudge(edit pen, latest, visit.neighbor)
+  idle_grudge(edit pen, grudge)
+}
+
+// Its holder has just undone the other's error.
+fn useful_grudge(edit pen: Pen, grudge: Grudge) -> Text {
+  (holder, culprit, cause) = (grudge.holder.title, grudge.against.title, grudge.cause)
+  pen.pick("cancellation", [
+    """
+      {holder} happened to undo the damage done by {culprit}. The two have not agreed on anything
+      since the matter of {cause}, and it was good to see this put to use.
+      """,
+    """
+      You will see that {culprit} and {holder} cancel out. They have been doing so for years, on
+      account of {cause}.
+      """,
+    """
+      Between {holder} and {culprit} lies the question of {cause}. Whatever one says, the other
+      unsays, and this time it left something correct.
+      """,
+    """
+      {holder}, who has never forgiven {culprit} in the matter of {cause}, seized the chance to
+      contradict, and was accidentally right.
+      """,
+    """
+      Two wrongs do make a right, provided that they are {culprit} and {holder}. I am told that it
+      goes back to {cause}.
+      """,
+  ])
+}
+
+// A helper holds it against the resident, and nothing comes of it.
+fn idle_grudge(edit pen: Pen, grudge: Grudge) -> Text {
+  (helper, resident, cause) = (grudge.holder.title, grudge.against.title, grudge.cause)
   pen.pick("grudge", [
     """
-      {latest.title} and {visit.neighbor.title} are not on speaking terms, owing to {cause}, so all
-      this had to be relayed through me.
+      {helper} and {resident} are not on speaking terms, owing to {cause}, so all this had to be
+      relayed through me.
       """,
     """
-      {visit.neighbor.title} took the opportunity to raise with {latest.title} the matter of
-      {cause}. La Nena tuned until it was over.
+      {resident} took the opportunity to raise with {helper} the matter of {cause}. La Nena tuned
+      until it was over.
       """,
     """
-      It emerged that {latest.title} will not walk next to {visit.neighbor.title}, because of
-      {cause}. We put Beto between them.
+      It emerged that {helper} will not walk next to {resident}, because of {cause}. We put Beto
+      between them.
       """,
     """
-      {latest.title} bowed coldly to {visit.neighbor.title}. I asked, and was told about {cause},
-      and was sorry that I had.
+      {helper} bowed coldly to {resident}. I asked, and was told about {cause}, and was sorry that I
+      had.
       """,
   ])
 }
@@ -260,7 +268,9 @@ fn write_rescue(edit pen: Pen, visit: Visit, planted: Directions) {
     each of them would improve it. I played a low G for silence.
     """)
 
+  var outcome = "they put me right"
   if planted == visit.meant {
+    outcome = "they went over it, and it came to the same thing"
     pen.paragraph("""
       It came out unchanged. Between them they had arrived at perfect balance, and there was nothing
       for it but to tell the truth.
@@ -270,12 +280,6 @@ fn write_rescue(edit pen: Pen, visit: Visit, planted: Directions) {
   pen.paragraph("""
     "Forgive me," I said, "but surely it's from the {place_name(planted.from)}, {legs(planted)}."
     """)
-
-  outcome = if planted == visit.meant {
-    "they went over it, and it came to the same thing"
-  } else {
-    "they put me right"
-  }
 
   pen.paragraph("""
     It was the first opinion I had offered in nine years. They looked at me with pity, and then,

@@ -7,21 +7,29 @@ import ./story { Story }
 import ./streets { Heading, Stage }
 import ./town { boundary }
 
+// How the band stood to the corner that it's counted from, when midnight struck. A jam in an alley
+// has just been told.
+table Whereabouts | phrase: Str {
+  at_corner       | "at"
+  mid_block       | "coming up to"
+  in_jam          | "stuck in that alley, just off"
+}
+
 pub fn write(edit pen: Pen, tale: Story, index: Int) {
   visit = tale.night.visits[index]
-  if visit.arrived < midnight <= visit.departed { write_midnight(edit pen, tale, "at") }
+  if visit.arrived < midnight <= visit.departed { write_midnight(edit pen, tale, :at_corner) }
   pen.paragraph("{setting_off(edit pen, visit)} {route(edit pen, visit)}")
 
-  var asides = List<Text>(), minute = visit.departed
+  midnight_step = find_midnight(visit.departed, visit.steps)
+  var asides = List<Text>()
   for i, step in visit.steps {
     if step.jam is some(jam) { asides.push(jammed(edit pen, jam, visit.steps[..i])) }
-    if minute < midnight <= step.minute {
+    if i == midnight_step {
       pen.paragraph(asides.take().join(" "))
       write_midnight(edit pen, tale, whereabouts(step))
     }
 
     if is_near_miss(tale, visit, i) { asides.push(near_miss(edit pen, tale, step)) }
-    minute = step.minute
   }
 
   // The stranger is glimpsed on every other walk, once there's a stranger to glimpse.
@@ -34,8 +42,8 @@ pub fn write(edit pen: Pen, tale: Story, index: Int) {
 
 // Tells of midnight, if it finds a late band still on its way to the first balcony.
 pub fn write_opening_bells(edit pen: Pen, tale: Story) {
-  step = tale.night.opening.first_where(each => each.minute >= midnight) else return
-  write_midnight(edit pen, tale, whereabouts(step))
+  at = find_midnight(tale.night.start, tale.night.opening) else return
+  write_midnight(edit pen, tale, whereabouts(tale.night.opening[at]))
 }
 
 fn setting_off(edit pen: Pen, visit: Visit) -> Text {
@@ -169,21 +177,26 @@ fn near_miss(edit pen: Pen, tale: Story, step: Step) -> Text {
   ])
 }
 
-// How the band stood to its corner, if midnight struck during this step. A jam comes before the
-// walking, and has just been told.
-fn whereabouts(step: Step) -> Text {
+// The step during which midnight strikes, if it does on a walk that begins at `set_off`.
+fn find_midnight(set_off: Int, steps: [Step]) -> Int? {
+  if set_off >= midnight { return none }
+  steps.find_where(step => step.minute >= midnight)
+}
+
+// Where midnight finds the band during that step. Its jam, if it has one, comes before the walking.
+fn whereabouts(step: Step) -> Whereabouts {
   if step.minute == midnight {
-    "at"
+    :at_corner
   } else if step.minute - block_minutes < midnight {
-    "coming up to"
+    :mid_block
   } else {
-    "stuck in that alley, just off"
+    :in_jam
   }
 }
 
-fn write_midnight(edit pen: Pen, tale: Story, relation: Str) {
+fn write_midnight(edit pen: Pen, tale: Story, found: Whereabouts) {
   corner = tale.night.corner_at_midnight else panic("midnight has struck")
-  bells = "The church struck midnight while we were {relation} {tale.town.corner_name(corner)}."
+  bells = "The church struck midnight while we were {found.phrase} {tale.town.corner_name(corner)}."
   if not tale.night.crowd.has(:sweetheart) {
     pen.paragraph("""
       {bells} {capitalized(counted(corner.blocks_to(tale.town.address), "block"))} away, I am told,

@@ -15,17 +15,13 @@ pub table rule(habit: Habit) -> Str {
 }
 
 pub data Portrait {
-  tears: Text,  // Why the song went home. It has to be true of any song, however it's played.
-  waltz_tears: Text? = none,  // What takes its place if the song is a waltz.
+  tears: Text,    // Why the song went home. It has to be true whatever is played, and however.
   history: Text,  // How they came by their habit.
-  motto: Text,  // What they say when they first correct someone, with no final punctuation.
+  motto: Text,    // What they say when they first correct someone, with no final punctuation.
 }
 
-pub fn Portrait.tears_at(self, rhythm: Rhythm) -> Text {
-  if rhythm is :waltz { @waltz_tears else @tears } else { @tears }
-}
-
-pub fn of(neighbor: Neighbor) -> Portrait {
+// `rhythm` is that of the song that they've just heard, for whoever can tell.
+pub fn of(neighbor: Neighbor, rhythm: Rhythm? = none) -> Portrait {
   match neighbor {
     :fulgencio => Portrait {
       tears: """
@@ -37,12 +33,8 @@ pub fn of(neighbor: Neighbor) -> Portrait {
     }
     :imelda => Portrait {
       tears: """
-        She said that it was the first tune she had ever heard all the way through without somebody
-        standing on her.
-        """,
-      waltz_tears: """
-        She said that it was the first waltz she had ever heard all the way through without somebody
-        standing on her.
+        She said that it was the first {if rhythm == :waltz { "waltz" } else { "tune" }} she had
+        ever heard all the way through without somebody standing on her.
         """,
       history: """
         Maestra Imelda teaches facing the class, and has not used her own left since she was

@@ -36,8 +36,8 @@ fn write_tears(edit pen: Pen, tale: Story, visit: Visit, earlier: [Visit], song:
     return
   }
 
-  portrait = portraits.of(visit.neighbor)
-  pen.paragraph("{weeping(edit pen, tale, visit)} {portrait.tears_at(song.tune.rhythm)}")
+  portrait = portraits.of(visit.neighbor, song.tune.rhythm)
+  pen.paragraph("{weeping(edit pen, tale, visit)} {portrait.tears}")
   pen.paragraph("{portrait.history} {diagnosis(edit pen, visit, earlier)}")
 }
 
