@@ -2,7 +2,7 @@
 import markup
 import ./directions { Landmark }
 import ./ledger { place_name }
-import ./night { Step }
+import ./night { Step, Visit }
 import ./prose { time }
 import ./story { Story }
 import ./streets { Corner, column_count, row_count }
@@ -11,6 +11,7 @@ import ./town { Town }
 
 const spacing = 150  // From one corner to the next.
 const street_width = 46
+const half_street = street_width / 2
 const left = 190
 const top = 220
 const right = left + (column_count - 1) * spacing
@@ -18,13 +19,15 @@ const bottom = top + (row_count - 1) * spacing
 const legend_left = right + 150
 const width = legend_left + 330
 const height = bottom + 130
+const baseline_drop = 6  // Words look centered on a point if their baseline is this far below it.
 
 const night_sky = "#141a33"
 const paving = "#262e52"
 const moonlight = "#f4ead2"
 const faint = "#9aa3c7"
 const rose = "#ff4f81"
-const roofs: List<Text> = ["#4a3548", "#523a45", "#3f3a55", "#56413f", "#39405a"]
+const adobe = "#a5714f"
+const roof_colors: List<Text> = ["#4a3548", "#523a45", "#3f3a55", "#56413f", "#39405a"]
 
 fn x_of(corner: Corner) -> Int { left + corner.column * spacing }
 fn y_of(corner: Corner) -> Int { top + corner.row * spacing }
@@ -76,43 +79,66 @@ fn outskirts() -> List<Html> {
   parts
 }
 
-fn streets_and_roofs(place: Town) -> List<Html> {
-  half = street_width / 2
-  var parts = [
-    box(left - half, top - half, right - left + street_width, bottom - top + street_width, paving),
-  ].list()
+// The whole town is paved, and the streets are what the roofs leave bare.
+fn pavement() -> Html {
+  (across, down) = (right - left + street_width, bottom - top + street_width)
+  box(left - half_street, top - half_street, across, down, paving)
+}
+
+// There are four houses to a block, with a little room around each.
+fn roofs() -> List<Html> {
   house = (spacing - street_width) / 2
+  margin = 1
+  side = house - 2 * margin
+  var parts = List<Html>()
   for corner in streets.all_corners() {
     if corner.column == column_count - 1 or corner.row == row_count - 1 { continue }
     for quarter in 0..4 {
-      x = x_of(corner) + half + quarter % 2 * house
-      y = y_of(corner) + half + quarter / 2 * house
-      roof = roofs[(corner.index() * 3 + corner.row + quarter * 2) % roofs.size]
-      parts.push(box(x + 1, y + 1, house - 2, house - 2, roof))
+      x = x_of(corner) + half_street + quarter % 2 * house
+      y = y_of(corner) + half_street + quarter / 2 * house
+
+      // Any mixture will do that keeps the colors from falling into stripes.
+      color = roof_colors[(corner.index() * 3 + corner.row + quarter * 2) % roof_colors.size]
+      parts.push(box(x + margin, y + margin, side, side, color))
     }
   }
 
-  // An alley is a street with a wall built out from each side.
+  parts
+}
+
+// An alley is a street with a wall built out from each side.
+fn alley_walls(place: Town) -> List<Html> {
+  thickness = 14
+  setback = 45  // From the corner at each end.
+  length = spacing - 2 * setback
+  var parts = List<Html>()
   for alley in place.alleys {
-    x = x_of(alley.from)
-    y = y_of(alley.from)
-    for side in [-half, half - 14] {
+    (x, y) = (x_of(alley.from), y_of(alley.from))
+    for side in [-half_street, half_street - thickness] {
       parts.push(
         if alley.from.row == alley.to.row {
-          box(x + 45, y + side, spacing - 90, 14, "#a5714f")
+          box(x + setback, y + side, length, thickness, adobe)
         } else {
-          box(x + side, y + 45, 14, spacing - 90, "#a5714f")
+          box(x + side, y + setback, thickness, length, adobe)
         }
       )
     }
   }
 
+  parts
+}
+
+// The avenues are named along the top, and the calles down the left.
+fn street_names(place: Town) -> List<Html> {
+  size = 17
+  gap = 34  // From the street's last corner.
+  var parts = List<Html>()
   for i, name in place.avenues {
-    parts.push(label(left + i * spacing, top - 34, 17, moonlight, name))
+    parts.push(label(left + i * spacing, top - gap, size, moonlight, name))
   }
 
   for i, name in place.calles {
-    parts.push(label(left - 34, top + i * spacing + 6, 17, moonlight, name, "end"))
+    parts.push(label(left - gap, top + i * spacing + baseline_drop, size, moonlight, name, "end"))
   }
 
   parts
@@ -143,7 +169,7 @@ fn badge(x: Int, y: Int, color: Str, text: Str, radius: Int = 17) -> Html {
   size = if text.size > 5 { 10 } else if text.size > 2 { 12 } else { 18 }
   """
     <circle cx="{x}" cy="{y}" r="{radius}" fill="{color}" stroke="{night_sky}" stroke-width="3"/>
-    {label(x, y + 6, size, night_sky, text)}
+    {label(x, y + baseline_drop, size, night_sky, text)}
     """
 }
 
@@ -161,13 +187,13 @@ fn is_crowded_west(place: Town, site: Corner) -> Bool {
   place.landmark_at(next) is not none and is_crowded_west(place, next)
 }
 
-fn signs(tale: Story) -> List<Html> {
+fn landmarks(place: Town) -> List<Html> {
   var parts = List<Html>()
   for landmark in Landmark.all {
-    site = tale.town.site_of(landmark)
+    site = place.site_of(landmark)
 
     // The sign hangs on the nearest roof to the southeast, or failing that, toward the middle.
-    x = x_of(site) + if is_crowded_west(tale.town, site) { -62 } else { 62 }
+    x = x_of(site) + if is_crowded_west(place, site) { -62 } else { 62 }
     y = y_of(site) + if site.row == row_count - 1 { -37 } else { 37 }
     parts.push(line("M{x_of(site)} {y_of(site)}L{(x + x_of(site)) / 2} {y}", moonlight, 3))
     parts.push(badge(x_of(site), y_of(site), moonlight, text_map.symbol(landmark)))
@@ -175,7 +201,11 @@ fn signs(tale: Story) -> List<Html> {
     parts.push(label(x, y + 5, 15, night_sky, place_name(landmark)))
   }
 
-  visits = tale.night.visits
+  parts
+}
+
+fn wrong_balconies(visits: [Visit]) -> List<Html> {
+  var parts = List<Html>()
   for i, visit in visits {
     numbers = List.filled_by(visits.size, j => j).filter(j => visits[j].corner == visit.corner)
     text = numbers.map(j => "{j + 1}").join(",")
@@ -186,9 +216,10 @@ fn signs(tale: Story) -> List<Html> {
     parts.push(badge(x_of(visit.corner), y_of(visit.corner), color, text, radius))
   }
 
-  parts.push(heart(x_of(tale.town.address), y_of(tale.town.address)))
   parts
 }
+
+fn right_balcony(place: Town) -> Html { heart(x_of(place.address), y_of(place.address)) }
 
 fn legend(tale: Story) -> List<Html> {
   visits = tale.night.visits
@@ -228,9 +259,15 @@ fn entry(edit parts: List<Html>, y: Int, title: Str, note: Str) {
 
 pub fn draw(tale: Story) -> Text uses nothing {
   walks = [copy tale.night.opening].list() + tale.night.visits.map(visit => visit.steps)
-  var parts = outskirts() + streets_and_roofs(tale.town)
+
+  // Each of these is drawn over those before it.
+  var parts = outskirts()
+  parts.push(pavement())
+  parts += roofs() + alley_walls(tale.town) + street_names(tale.town)
   for i, steps in walks { parts.push(walk_line(tale.town, steps, i, walks.size)) }
-  parts += signs(tale) + legend(tale)
+  parts += landmarks(tale.town) + wrong_balconies(tale.night.visits)
+  parts.push(right_balcony(tale.town))
+  parts += legend(tale)
   parts.push(label(width / 2, 62, 40, moonlight, "One More Wrong Balcony"))
   caption = "Night no. {tale.seed} in {tale.town.name}. "
     + "Each line leaves the balcony of its own color. Brown walls are alleys."

@@ -78,20 +78,20 @@ fn Drawing.all(self, tag: Str) -> List<Element> {
 
 fn Drawing.point_of(self, spot: Spot) -> Point { Point { x: @avenues[spot.x], y: @calles[spot.y] } }
 
-const half_street = 23
+const to_curb = 23  // From the middle of a street.
 
 // The crossing that this point is in, if any.
 fn Drawing.spot_at(self, at: Point) -> Spot? {
   Spot {
-    x: try @avenues.find_where(x => (x - at.x).abs() <= half_street),
-    y: try @calles.find_where(y => (y - at.y).abs() <= half_street),
+    x: try @avenues.find_where(x => (x - at.x).abs() <= to_curb),
+    y: try @calles.find_where(y => (y - at.y).abs() <= to_curb),
   }
 }
 
 fn Drawing.is_on_block(self, at: Point, from: Spot, to: Spot) -> Bool {
   (a, b) = (@point_of(from), @point_of(to))
-  min(a.x, b.x) - half_street <= at.x <= max(a.x, b.x) + half_street
-    and min(a.y, b.y) - half_street <= at.y <= max(a.y, b.y) + half_street
+  min(a.x, b.x) - to_curb <= at.x <= max(a.x, b.x) + to_curb
+    and min(a.y, b.y) - to_curb <= at.y <= max(a.y, b.y) + to_curb
 }
 
 fn Drawing.walks(self) -> List<Element> {
